@@ -1,0 +1,75 @@
+// Splits one line of G-code into its words, such as G1 and X-2.5, and skips its comments.
+import ./number { Number }
+
+pub data Word { letter: u8, number: Number }
+
+pub Word is Shown {
+  fn text(self) -> Text { "{Char(@letter)}{@number}" }
+}
+
+pub type Unreadable =
+  | stray(u8)
+  | bad_number(letter: u8)
+  | unclosed_comment
+  | commands_after_semicolon
+
+pub Unreadable is Shown {
+  fn text(self) -> Text {
+    match self {
+      :stray(byte) if byte is '!'..='~' => "unknown command {Char(byte)}"
+      :stray(byte) => "unexpected byte 0x{Int(byte).hex(2)}"
+      :bad_number(letter) =>
+        "{Char(letter)} needs a number with at most 9 digits on each side of its point"
+      :unclosed_comment => "a comment has no closing parenthesis"
+      :commands_after_semicolon =>
+        "commands follow a semicolon, and some controllers would run them but others wouldn't"
+    }
+  }
+}
+
+const blanks = ascii_set(" \t")
+const number_characters = ascii_set("+-.0123456789")
+
+// Takes bytes and not text, since comments from old editors often aren't UTF-8.
+pub fn split(line: [u8]) -> List<Word> {
+  if line.first_where(byte => byte < ' ' and byte != '\t') is some(control) {
+    fail Unreadable.stray(control)
+  }
+
+  (words, comment) = split_to_semicolon(line)
+  if not words.is_empty() and looks_like_commands(comment) {
+    fail Unreadable.commands_after_semicolon
+  }
+
+  words
+}
+
+// A semicolon begins a comment on some controllers, and ends a block on others.
+fn looks_like_commands(comment: [u8]) -> Bool {
+  (words, _) = split_to_semicolon(comment) catch _ { return false }
+  not words.is_empty()
+}
+
+// Returns the words before the first semicolon that's outside parentheses, and what follows it.
+fn split_to_semicolon(line: [u8]) -> (List<Word>, [u8]) {
+  var words = List<Word>(), at = line.skip(0, blanks)
+  while at < line.size {
+    byte = line[at]
+    if byte == ';' { return (words, line[at + 1..]) }
+    if byte == '(' {
+      at += 1 + (line[at..].find(')') else fail Unreadable.unclosed_comment)
+    } else if byte.is_letter() {
+      letter = byte.upper_ascii()
+      start = line.skip(at + 1, blanks)
+      at = line.skip(start, number_characters)
+      number = Number.parse(line[start..at].utf8_lossy()) else fail Unreadable.bad_number(letter)
+      words.push(Word { letter, number })
+    } else {
+      fail Unreadable.stray(byte)
+    }
+
+    at = line.skip(at, blanks)
+  }
+
+  (words, line[at..])
+}

@@ -1,0 +1,27 @@
+fn spelled(line: [u8]) -> Text { split(line).map(word => "{word}").join(" ") }
+
+test "words may be packed, spaced or in lower case" {
+  expect spelled("N10G01X-1.50Y.5") == "N10 G1 X-1.5 Y0.5"
+  expect spelled("\tg1 x 2.  y+3 ") == "G1 X2. Y3"
+  expect spelled("") == ""
+}
+
+test "comments are skipped" {
+  expect spelled("G0 (not Z-5; yet) Z5 ; lift (a little") == "G0 Z5"
+  expect spelled("; G1 Z-5") == ""
+  expect spelled("G0 Z5;") == "G0 Z5"
+  expect spelled(concat(["T1 (", [0xd8], "6)"])) == "T1"
+}
+
+test "an exponent is another word" { expect spelled("X1E3") == "X1 E3" }
+
+test "anything else is refused" {
+  expect split("/G0 X1") fails :stray('/')
+  expect split("#1=5") fails :stray('#')
+  expect split("X1 0") fails :stray('0')
+  expect split("(a\rG1 Z-5)") fails :stray('\r')
+  expect split("G0 X") fails :bad_number('X')
+  expect split("G0 x1.2.3") fails :bad_number('X')
+  expect split("G0 (lift") fails :unclosed_comment
+  expect split("G0 X1; G1 Z-5;") fails :commands_after_semicolon
+}
