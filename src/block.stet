@@ -1,0 +1,203 @@
+// The G-code subset. A block is what one line asks for, and leaves out whatever stays the same.
+import ./number { Number }
+import ./words { Word }
+
+pub table Motion | code: Str | is_arc: Bool {
+  rapid          | "G0"      | false
+  straight       | "G1"      | false
+  clockwise      | "G2"      | true
+  anticlockwise  | "G3"      | true
+}
+
+pub table Units | code: Str | symbol: Str {
+  inches        | "G20"     | "in"
+  millimeters   | "G21"     | "mm"
+}
+
+pub table Distance | code: Str {
+  absolute         | "G90"
+  incremental      | "G91"
+}
+
+pub table Spin | code: Str {
+  forward      | "M3"
+  backward     | "M4"
+  stopped      | "M5"
+}
+
+pub table Coolant | code: Str {
+  mist            | "M7"
+  flood           | "M8"
+  off             | "M9"
+}
+
+pub type Stop = pause | end
+pub type WorkOffset = u32 where 54 <= it <= 59
+pub type ToolLength = canceled | offset(u32)
+
+// The modes that have no alternative in the subset. Each is true if it has been stated.
+pub data Basics {
+  xy_plane: Bool = false,         // G17
+  no_compensation: Bool = false,  // G40
+  no_cycle: Bool = false,         // G80
+  feed_per_minute: Bool = false,  // G94
+}
+
+pub data Axes { x: Number? = none, y: Number? = none, z: Number? = none }
+
+pub fn Axes.is_empty(self) -> Bool { @x is none and @y is none and @z is none }
+
+pub data Block {
+  basics: Basics = Basics {},
+  units: Units? = none,
+  distance: Distance? = none,
+  work_offset: WorkOffset? = none,
+  tool_length: ToolLength? = none,
+  motion: Motion? = none,
+  goes_home: Bool = false,
+  axes: Axes = Axes {},
+  describes_arc: Bool = false,
+  dwell: Number? = none,
+  feed: Number? = none,
+  speed: Number? = none,
+  tool: u32? = none,
+  changes_tool: Bool = false,
+  spin: Spin? = none,
+  coolant: Coolant? = none,
+  stop: Stop? = none,
+}
+
+pub type Invalid =
+  | unknown(Word)
+  | conflict(Word)
+  | negative(Word)
+  | not_whole(Word)
+  | unpaired_dwell
+  | unpaired_tool_length
+  | dwell_with_move
+  | home_without_axis
+
+pub Invalid is Shown {
+  fn text(self) -> Text {
+    match self {
+      :unknown(word) => "unknown command {word}"
+      :conflict(word) => "{word} repeats or contradicts another word on its line"
+      :negative(word) => "{word} can't be negative"
+      :not_whole(word) => "{word} has to be a whole number, and not negative"
+      :unpaired_dwell => "G4 and P have to be on the same line"
+      :unpaired_tool_length => "G43 and H have to be on the same line"
+      :dwell_with_move => "G4 can't share its line with X, Y, Z, I, J or R"
+      :home_without_axis => "G28 has to name the axes to send home"
+    }
+  }
+}
+
+// A block that's being read, with the words that only make sense in pairs.
+type Draft {
+  block: Block = Block {},
+  has_g4: Bool = false,
+  has_g43: Bool = false,
+  arc_letters: List<u8> = [],
+  h: u32? = none,
+}
+
+pub fn Block.of(words: [Word]) -> Block {
+  var draft = Draft {}
+  for word in words { draft.add(word) }
+  draft.finish()
+}
+
+fn Draft.add(edit self, word: Word) {
+  match word.letter {
+    'G' => @add_g_code(word)
+    'M' => @add_m_code(word)
+    'X' => set(edit @block.axes.x, word.number, word)
+    'Y' => set(edit @block.axes.y, word.number, word)
+    'Z' => set(edit @block.axes.z, word.number, word)
+    'I' | 'J' | 'R' => @add_arc_word(word)
+    'F' => set(edit @block.feed, not_negative(word), word)
+    'S' => set(edit @block.speed, not_negative(word), word)
+    'P' => set(edit @block.dwell, not_negative(word), word)
+    'T' => set(edit @block.tool, whole(word), word)
+    'H' => set(edit @h, whole(word), word)
+    'N' => _ = whole(word)
+    else => fail Invalid.unknown(word)
+  }
+}
+
+fn Draft.add_g_code(edit self, word: Word) {
+  code = word.number.whole() else fail Invalid.unknown(word)
+  match code {
+    0 => set(edit @block.motion, :rapid, word)
+    1 => set(edit @block.motion, :straight, word)
+    2 => set(edit @block.motion, :clockwise, word)
+    3 => set(edit @block.motion, :anticlockwise, word)
+    4 => @has_g4 = true
+    17 => @block.basics.xy_plane = true
+    20 => set(edit @block.units, :inches, word)
+    21 => set(edit @block.units, :millimeters, word)
+    28 => @block.goes_home = true
+    40 => @block.basics.no_compensation = true
+    43 => @has_g43 = true
+    49 => set(edit @block.tool_length, :canceled, word)
+    54..=59 => set(edit @block.work_offset, code, word)
+    80 => @block.basics.no_cycle = true
+    90 => set(edit @block.distance, :absolute, word)
+    91 => set(edit @block.distance, :incremental, word)
+    94 => @block.basics.feed_per_minute = true
+    else => fail Invalid.unknown(word)
+  }
+
+  if @has_g43 and @block.tool_length is not none { fail Invalid.conflict(word) }
+}
+
+fn Draft.add_m_code(edit self, word: Word) {
+  code = word.number.whole() else fail Invalid.unknown(word)
+  match code {
+    0 | 1 => set(edit @block.stop, :pause, word)
+    2 | 30 => set(edit @block.stop, :end, word)
+    3 => set(edit @block.spin, :forward, word)
+    4 => set(edit @block.spin, :backward, word)
+    5 => set(edit @block.spin, :stopped, word)
+    6 => @block.changes_tool = true
+    7 => set(edit @block.coolant, :mist, word)
+    8 => set(edit @block.coolant, :flood, word)
+    9 => set(edit @block.coolant, :off, word)
+    else => fail Invalid.unknown(word)
+  }
+}
+
+// An arc has a center or a radius. Their values don't matter, as no later line inherits them.
+fn Draft.add_arc_word(edit self, word: Word) {
+  if @arc_letters.any(letter => letter == word.letter or letter == 'R' or word.letter == 'R') {
+    fail Invalid.conflict(word)
+  }
+
+  @arc_letters.push(word.letter)
+  @block.describes_arc = true
+}
+
+fn Draft.finish(self) -> Block {
+  if @has_g4 != (@block.dwell is not none) { fail Invalid.unpaired_dwell }
+  if @has_g43 != (@h is not none) { fail Invalid.unpaired_tool_length }
+
+  // Some controllers read the X of G4 X2. as a time, and others as a move.
+  if @has_g4 and (@block.describes_arc or not @block.axes.is_empty()) {
+    fail Invalid.dwell_with_move
+  }
+
+  if @block.goes_home and @block.axes.is_empty() { fail Invalid.home_without_axis }
+  if @h is some(h) { Block { ..@block, tool_length: :offset(h) } } else { @block }
+}
+
+fn set<T>(edit slot: T?, take value: T, word: Word) {
+  if slot is not none { fail Invalid.conflict(word) }
+  slot = value
+}
+
+fn not_negative(word: Word) -> Number {
+  if word.number.value < 0 { fail Invalid.negative(word) }
+  word.number
+}
+
+fn whole(word: Word) -> u32 { word.number.whole() else fail Invalid.not_whole(word) }
