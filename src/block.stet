@@ -67,6 +67,9 @@ pub data Block {
   stop: Stop? = none,
 }
 
+// Whether the block moves the tool by G0, G1, G2 or G3. A full circle names no axis.
+pub fn Block.is_move(self) -> Bool { not @goes_home and (@describes_arc or not @axes.is_empty()) }
+
 pub type Invalid =
   | unknown(Word)
   | conflict(Word)

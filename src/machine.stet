@@ -1,0 +1,170 @@
+// What a job has told the machine so far, which is all that its later lines can inherit.
+import ./block { Axes, Basics, Block, Distance, Motion, Spin, ToolLength, Units, WorkOffset }
+import ./number { Number }
+
+// A setting is none until the job states it. Nothing is assumed about the controller's defaults.
+pub data Machine {
+  basics: Basics = Basics {},
+  units: Units? = none,
+  distance: Distance? = none,
+  work_offset: WorkOffset? = none,
+  tool_length: ToolLength? = none,
+  motion: Motion? = none,
+
+  // In work coordinates. An axis is none whenever the job doesn't tell us where it is.
+  position: Axes = Axes {},
+  feed: Number? = none,
+  speed: Number? = none,
+  tool: u32? = none,       // in the spindle
+  next_tool: u32? = none,  // chosen by T, and waiting for M6
+  spin: Spin = :stopped,
+  mist: Bool = false,
+  flood: Bool = false,
+
+  // Controllers disagree on whether a tool change or a pause stops the spindle, and on whether a
+  // tool change or a trip home cancels G43. The doubt lasts until the job states the setting again.
+  is_spin_in_doubt: Bool = false,
+  is_length_in_doubt: Bool = false,
+  has_ended: Bool = false,
+}
+
+// Why a block can't be followed, given the ones before it.
+pub table Untrackable | message: Str {
+  no_units            | "a move or a feed rate comes before G20 or G21 has set the units"
+  units_changed       | "the units change partway through the job"
+  no_distance         | "a move comes before G90 or G91"
+  no_motion           | "a move comes before G0, G1, G2 or G3"
+  no_feed             | "a cutting move needs a feed rate above zero"
+  no_tool             | "M6 needs a T word, on its line or since the last tool change"
+  arc_without_center  | "an arc needs I and J, or R"
+  center_without_arc  | "I, J and R are only for G2 and G3"
+  too_far             | "the position has more than 9 digits before its point"
+}
+
+pub Untrackable is Shown {
+  fn text(self) -> Text { @message }
+}
+
+// Carries out a block's words in the order that a controller does, whatever their order on the
+// line.
+pub fn Machine.after(self, block: Block) -> Machine {
+  var next = self
+  next.set_modes(block)
+  next.set_tool(block)
+  next.set_offsets(block)
+  next.set_spindle_and_coolant(block)
+  next.move(block)
+  next.stop(block)
+  next
+}
+
+fn Machine.set_modes(edit self, block: Block) {
+  if @units is not none and block.units is not none and @units != block.units {
+    fail Untrackable.units_changed
+  }
+
+  @basics.xy_plane = @basics.xy_plane or block.basics.xy_plane
+  @basics.no_compensation = @basics.no_compensation or block.basics.no_compensation
+  @basics.no_cycle = @basics.no_cycle or block.basics.no_cycle
+  @basics.feed_per_minute = @basics.feed_per_minute or block.basics.feed_per_minute
+  @units = block.units else @units
+  @distance = block.distance else @distance
+  @motion = block.motion else @motion
+  @feed = block.feed else @feed
+  if @feed is not none and @units is none { fail Untrackable.no_units }
+}
+
+fn Machine.set_tool(edit self, block: Block) {
+  @next_tool = block.tool else @next_tool
+  if not block.changes_tool { return }
+  if @next_tool is none { fail Untrackable.no_tool }
+  @tool = @next_tool.take()
+  @doubt_spin()
+  @doubt_length()
+}
+
+// A new offset leaves the tool where it is, but changes its coordinates by an unknown amount.
+fn Machine.set_offsets(edit self, block: Block) {
+  if block.work_offset is not none and block.work_offset != @work_offset {
+    @work_offset = block.work_offset
+    @position = Axes {}
+  }
+
+  if block.tool_length is not none and (block.tool_length != @tool_length or @is_length_in_doubt) {
+    @tool_length = block.tool_length
+    @is_length_in_doubt = false
+    @position.z = none
+  }
+}
+
+fn Machine.set_spindle_and_coolant(edit self, block: Block) {
+  @speed = block.speed else @speed
+  if block.spin is some(spin) {
+    @spin = spin
+    @is_spin_in_doubt = false
+  }
+
+  match block.coolant {
+    none => {}
+    some(:mist) => @mist = true
+    some(:flood) => @flood = true
+    some(:off) => @stop_coolant()
+  }
+}
+
+fn Machine.move(edit self, block: Block) {
+  if block.goes_home {
+    if block.describes_arc { fail Untrackable.center_without_arc }
+    if block.axes.x is not none { @position.x = none }
+    if block.axes.y is not none { @position.y = none }
+    if block.axes.z is not none { @position.z = none }
+    @doubt_length()
+  } else if block.is_move() {
+    if @units is none { fail Untrackable.no_units }
+    distance = @distance else fail Untrackable.no_distance
+    motion = @motion else fail Untrackable.no_motion
+    if motion.is_arc and not block.describes_arc { fail Untrackable.arc_without_center }
+    if block.describes_arc and not motion.is_arc { fail Untrackable.center_without_arc }
+    if motion != :rapid and not (@feed is some(feed) and feed.value > 0) {
+      fail Untrackable.no_feed
+    }
+
+    @position = Axes {
+      x: moved(@position.x, block.axes.x, distance),
+      y: moved(@position.y, block.axes.y, distance),
+      z: moved(@position.z, block.axes.z, distance),
+    }
+  }
+
+  // A tool change moves the machine, and some controllers make it after the line's own move.
+  if block.changes_tool { @position = Axes {} }
+}
+
+fn moved(from: Number?, word: Number?, distance: Distance) -> Number? {
+  given = word else return from
+  if distance == :absolute { return given }
+  start = try from
+  end = start.plus(given) else fail Untrackable.too_far
+  end
+}
+
+fn Machine.stop(edit self, block: Block) {
+  match block.stop {
+    none => {}
+    some(:pause) => @doubt_spin()
+    some(:end) => {
+      @spin = :stopped
+      @is_spin_in_doubt = false
+      @stop_coolant()
+      @has_ended = true
+    }
+  }
+}
+
+fn Machine.stop_coolant(edit self) {
+  @mist = false
+  @flood = false
+}
+
+fn Machine.doubt_spin(edit self) { @is_spin_in_doubt = @spin != :stopped }
+fn Machine.doubt_length(edit self) { @is_length_in_doubt = @tool_length is some(:offset(_)) }
