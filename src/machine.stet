@@ -41,10 +41,6 @@ pub table Untrackable | message: Str {
   too_far             | "the position has more than 9 digits before its point"
 }
 
-pub Untrackable is Shown {
-  fn text(self) -> Text { @message }
-}
-
 // Carries out a block's words in the order that a controller does, whatever their order on the
 // line.
 pub fn Machine.after(self, block: Block) -> Machine {

@@ -1,0 +1,127 @@
+// A whole program, read line by line, with the machine's state after each line.
+import ./block { Block, Invalid }
+import ./machine { Machine, Untrackable }
+import ./words { Unreadable }
+
+pub data Line {
+  number: Int,  // in the original file
+  end: Size,    // in the job's body
+  is_move: Bool,
+  after: Machine,
+}
+
+pub type Job {
+  pub readonly newline: Text,
+
+  // What surrounds every section: the % marks and the O line, if the job has them.
+  pub readonly head: List<u8> = [],
+  pub readonly tail: List<u8> = [],
+
+  // The lines to share out among the sections, as they'll be written.
+  pub readonly body: List<u8> = [],
+  pub readonly lines: List<Line> = [],
+}
+
+// The place just before one of the job's lines is named by that line's index, so 0 is the start of
+// the job, and lines.size is its end.
+pub fn Job.offset_at(self, place: Size) -> Size {
+  if place == 0 { 0 } else { @lines[place - 1].end }
+}
+
+pub fn Job.machine_at(self, place: Size) -> Machine {
+  if place == 0 { Machine {} } else { @lines[place - 1].after }
+}
+
+pub fn Job.text_between(self, from: Size, to: Size) -> [u8] {
+  @body[@offset_at(from)..@offset_at(to)]
+}
+
+// Whether the job has its own M2 or M30.
+pub fn Job.has_end(self) -> Bool { @machine_at(@lines.size).has_ended }
+
+pub type BadJob = bad_line(number: Int, reason: Text) | no_commands
+
+pub BadJob is Shown {
+  fn text(self) -> Text {
+    match self {
+      :bad_line(number, reason) => "line {number}: {reason}"
+      :no_commands => "the job has no commands"
+    }
+  }
+}
+
+table Misplaced | message: Str {
+  after_end     | "a command comes after the end of the program"
+  program_name  | "an O number has to be alone on its line, before every other command"
+}
+
+type Reader {
+  job: Job,
+  name_line: List<u8>? = none,
+  has_commands: Bool = false,
+  has_opening_mark: Bool = false,
+  has_closing_mark: Bool = false,
+}
+
+const byte_order_mark: [u8] = [0xef, 0xbb, 0xbf]
+
+pub fn Job.read(source: [u8]) -> Job {
+  var reader = Reader { job: Job { newline: if source.contains("\r\n") { "\r\n" } else { "\n" } } }
+  var number = 0
+  for line in (source.strip_prefix(byte_order_mark) else source).split('\n') {
+    number += 1
+    reader.add(number, line.trim()) catch e {
+      fail BadJob.bad_line(number, match e {
+        Unreadable(problem) => "{problem}"
+        Invalid(problem) => "{problem}"
+        Untrackable(problem) => problem.message
+        Misplaced(problem) => problem.message
+      })
+    }
+  }
+
+  if not reader.has_commands { fail BadJob.no_commands }
+  reader.finish()
+}
+
+fn Reader.add(edit self, number: Int, line: [u8]) {
+  if line.is_empty() { return }
+  if line == "%".bytes {
+    if @has_commands or @has_opening_mark {
+      @has_closing_mark = true
+    } else {
+      @has_opening_mark = true
+    }
+
+    return
+  }
+
+  line_words = words.split(line)
+  if @has_closing_mark or @job.has_end() {
+    if not line_words.is_empty() { fail Misplaced.after_end }
+  } else if line_words.any(word => word.letter == 'O') {
+    if @has_commands or @name_line is not none or line_words.size > 1 {
+      fail Misplaced.program_name
+    }
+
+    @name_line = copy line
+  } else {
+    @job.push(number, line, Block.of(line_words))
+    @has_commands = @has_commands or not line_words.is_empty()
+  }
+}
+
+fn Job.push(edit self, number: Int, line: [u8], block: Block) {
+  after = @machine_at(@lines.size).after(block)
+  @body.extend(line)
+  @body.extend(@newline)
+  @lines.push(Line { number, end: @body.size, is_move: block.is_move(), after })
+}
+
+fn Reader.finish(take self) -> Job {
+  var job = take @job
+  if @has_opening_mark { job.head.extend("%{job.newline}") }
+  if @name_line is some(name) { job.head.extend(concat([name, job.newline])) }
+  if @has_opening_mark or @has_closing_mark { job.tail.extend("%{job.newline}") }
+  job
+}

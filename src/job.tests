@@ -1,0 +1,40 @@
+fn refusal(source: Str) -> Text {
+  _ = Job.read(source) catch e { return "{e}" }
+  "accepted"
+}
+
+test "the marks and the program's number are set apart from its lines" {
+  job = Job.read("%\nO12 (PLATE)\n\n  G21 G90 (setup) \n(rough)\nG0 Z5.\nM30\n(bye)\n%\n")
+  expect job.head == "%\nO12 (PLATE)\n".bytes and job.tail == "%\n".bytes
+  expect job.body == "G21 G90 (setup)\n(rough)\nG0 Z5.\nM30\n".bytes
+  expect job.lines.map(line => line.number) == [4, 5, 6, 7]
+  expect job.lines.map(line => line.is_move) == [false, false, true, false]
+  expect job.text_between(1, 3) == "(rough)\nG0 Z5.\n".bytes
+  expect job.machine_at(2).position.z is none and job.machine_at(3).position.z is not none
+  expect job.has_end()
+}
+
+test "a job needs no marks, no end and no last line break" {
+  job = Job.read("\u{feff}G21\nG90")
+  expect job.head.is_empty() and job.tail.is_empty() and not job.has_end()
+  expect job.body == "G21\nG90\n".bytes
+}
+
+test "a job that has CR LF keeps it" {
+  job = Job.read("%\r\nG21\r\nG90\n")
+  expect concat([job.head, job.body, job.tail]) == "%\r\nG21\r\nG90\r\n%\r\n".bytes
+}
+
+test "a refusal names its line" {
+  expect refusal("G21\n\nG81 Z-5 R2") == "line 3: unknown command G81"
+  expect refusal("G21\n/M8") == "line 2: unknown command /"
+  expect refusal("G21\nG0 X1") == "line 2: a move comes before G90 or G91"
+  expect refusal(each("", "%\nO1\n(nothing)\n%")) == "the job has no commands"
+}
+
+test "a second program is refused, and not dropped" {
+  expect refusal(each("G21\nM30\nG0 Z5", "G21\n%\nG0 Z5", "G21\nM2\nO2"))
+    == "line 3: a command comes after the end of the program"
+  expect refusal(each("G21\nO2", "O1\nO2", "%\nO1 G21"))
+    == "line 2: an O number has to be alone on its line, before every other command"
+}
