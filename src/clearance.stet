@@ -1,0 +1,54 @@
+// Decides where a job may be cut.
+import ./block { Units }
+import ./machine { Machine }
+import ./number { Amount, Number }
+
+// The lowest Z, in work coordinates, at which the tool clears everything on the table. It has its
+// own units, so that 0.2 inches can't be taken for 0.2 millimeters.
+pub data Clearance { height: Amount, units: Units }
+
+pub Clearance is Shown {
+  fn text(self) -> Text { "{@height.text().without_trailing_zeros()}{@units.symbol}" }
+}
+
+pub Clearance is FromText {
+  misfit = "must be a height with its units, such as 5mm or 0.2in"
+
+  fn read(text: Str) -> Clearance? {
+    units = try Units.all.first_where(each => text.ends_with(each.symbol))
+    Clearance { height: (try Number.parse(text.trim_suffix(units.symbol))).value, units }
+  }
+}
+
+// An inch is exactly 254 tenths of a millimeter, so comparing in these never rounds.
+fn in_common_units(length: Amount, units: Units) -> i128 {
+  i128(length.units) * if units == :inches { 254 } else { 10 }
+}
+
+pub fn Clearance.is_met_by(self, state: Machine) -> Bool {
+  z = state.position.z else return false
+  units = state.units else return false
+  in_common_units(z.value, units) >= in_common_units(@height, @units)
+}
+
+// Why a job can't be cut at a place, even though the tool is clear there.
+pub table Obstacle | message: Str {
+  unknown_xy       | "X or Y isn't known"
+  spin_in_doubt    | "the spindle hasn't had M3, M4 or M5 since a pause or a tool change"
+  length_in_doubt  | "G43 hasn't been stated since a tool change or G28"
+  arc_mode         | "G2 or G3 is in effect, and can't be restated without a move"
+  ended            | "the program has ended"
+}
+
+pub fn obstacle(state: Machine) -> Obstacle? {
+  if state.has_ended { return :ended }
+  if state.position.x is none or state.position.y is none { return :unknown_xy }
+  if state.is_spin_in_doubt { return :spin_in_doubt }
+  if state.is_length_in_doubt { return :length_in_doubt }
+  if state.motion is some(motion) and motion.is_arc { return :arc_mode }
+  none
+}
+
+pub fn Clearance.allows_cut(self, state: Machine) -> Bool {
+  @is_met_by(state) and obstacle(state) is none
+}

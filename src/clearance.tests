@@ -1,0 +1,40 @@
+import ./helpers { machine_after }
+
+fn allows_cut(clearance: Str, lines: Str) -> Bool {
+  (Clearance.read(clearance) else panic("the test's height is valid")).allows_cut(
+    machine_after(lines)
+  )
+}
+
+test "a clearance height needs its units" {
+  text = each("5mm", "0.2in", "-3mm")
+  expect Clearance.read(text).map(clearance => "{clearance}") == text
+  expect Clearance.read(each("5", "mm", "5cm", "5 mm", "1e1mm")) is none
+}
+
+test "a cut may be at the clearance height, but not a hair below it" {
+  expect allows_cut("5mm", "G21 G90 G0 X0 Y0 Z{each("5", "5.000000001", "999999999")}")
+  expect not allows_cut("5mm", "G21 G90 G0 X0 Y0 Z{each("4.999999999", "0", "-5")}")
+}
+
+test "inches and millimeters are compared exactly" {
+  expect allows_cut("5.08mm", "G20 G90 G0 X0 Y0 Z0.2")
+  expect not allows_cut("5.080000001mm", "G20 G90 G0 X0 Y0 Z0.2")
+  expect allows_cut("0.2in", "G21 G90 G0 X0 Y0 Z5.08")
+  expect not allows_cut("0.2in", "G21 G90 G0 X0 Y0 Z5.079999999")
+}
+
+test "a height that isn't known is never clear" {
+  expect not allows_cut("5mm", "G21 G90 G0 X0 Y0{each("", " Z9 / G43 H1", " Z9 / G28 Z9")}")
+}
+
+test "a clear place may still be one that can't be restated" {
+  start = "G21 G90 G0 G43 H1 X0 Y0 Z9 M3"
+  expect obstacle(machine_after(start)) is none
+  expect obstacle(machine_after("G21 G90 G0 X0 Z9")) == :unknown_xy
+  expect obstacle(machine_after("{start} / M0")) == :spin_in_doubt
+  expect obstacle(machine_after("{start} / T2 M6 / M3 X0 Y0 Z9")) == :length_in_doubt
+  expect obstacle(machine_after("{start} / G2 I1 F9")) == :arc_mode
+  expect obstacle(machine_after("{start} / M30")) == :ended
+  expect not allows_cut("5mm", "{start} / M0")
+}
