@@ -35,6 +35,12 @@ pub type Stop = pause | end
 pub type WorkOffset = u32 where 54 <= it <= 59
 pub type ToolLength = canceled | offset(u32)
 
+pub ToolLength is Shown {
+  fn text(self) -> Text {
+    if self is :offset(h) { "G43 H{h}" } else { "G49" }
+  }
+}
+
 // The modes that have no alternative in the subset. Each is true if it has been stated.
 pub data Basics {
   xy_plane: Bool = false,         // G17

@@ -1,0 +1,59 @@
+// The lines that bring a freshly reset machine to the state that a section inherits.
+import ./block { Axes, Block }
+import ./machine { Machine }
+import ./number { Number }
+
+// The order matters. The tool is loaded while the spindle is still, and reaches its height before
+// it moves sideways. Old controllers want their units on a line alone, and one M code to a line.
+// The coolant is off and the spindle still after the last section, so neither is stopped here.
+fn blocks(state: Machine, spin_up: Number?) -> [Block; 12] {
+  is_spinning = state.spin != :stopped
+  [
+    Block { units: state.units },
+    Block { basics: state.basics },
+    Block { distance: :absolute, work_offset: state.work_offset },
+    Block { tool: state.tool, changes_tool: state.tool is not none },
+    Block { motion: :rapid, tool_length: state.tool_length, axes: Axes { z: state.position.z } },
+    Block { speed: state.speed, spin: if is_spinning { state.spin } else { none } },
+    Block { dwell: if is_spinning { spin_up } else { none } },
+    Block { axes: Axes { x: state.position.x, y: state.position.y } },
+    Block { coolant: if state.mist { :mist } else { none } },
+    Block { coolant: if state.flood { :flood } else { none } },
+    Block { tool: state.next_tool },
+    Block {
+      distance: if state.distance == :absolute { none } else { state.distance },
+      motion: if state.motion == :rapid { none } else { state.motion },
+      feed: state.feed,
+    },
+  ]
+}
+
+// `spin_up` is the P of a G4 that waits for the spindle.
+pub fn lines(state: Machine, spin_up: Number?) -> List<Text> {
+  blocks(state, spin_up).map(block => spelled(block)).filter(line => not line.is_empty())
+}
+
+// Writes the words that an opening uses, which don't include arcs, G28 or stops.
+fn spelled(block: Block) -> Text {
+  var words = List<Text>()
+  if block.units is some(units) { words.push(units.code) }
+  if block.basics.xy_plane { words.push("G17") }
+  if block.basics.no_compensation { words.push("G40") }
+  if block.basics.no_cycle { words.push("G80") }
+  if block.basics.feed_per_minute { words.push("G94") }
+  if block.distance is some(distance) { words.push(distance.code) }
+  if block.work_offset is some(code) { words.push("G{code}") }
+  if block.motion is some(motion) { words.push(motion.code) }
+  if block.tool_length is some(length) { words.push("{length}") }
+  if block.axes.x is some(x) { words.push("X{x}") }
+  if block.axes.y is some(y) { words.push("Y{y}") }
+  if block.axes.z is some(z) { words.push("Z{z}") }
+  if block.dwell is some(time) { words.push("G4 P{time}") }
+  if block.feed is some(feed) { words.push("F{feed}") }
+  if block.speed is some(speed) { words.push("S{speed}") }
+  if block.tool is some(tool) { words.push("T{tool}") }
+  if block.changes_tool { words.push("M6") }
+  if block.spin is some(spin) { words.push(spin.code) }
+  if block.coolant is some(coolant) { words.push(coolant.code) }
+  words.join(" ")
+}

@@ -1,0 +1,29 @@
+import ./helpers { machine_after }
+
+fn opening_after(job: Str, spin_up: Str = "") -> Text {
+  lines(machine_after(job), Number.parse(spin_up)).join(" / ")
+}
+
+const every_setting = "G20 G90 G17 G40 G80 G94 G55 / T3 M6 / T4 / S900 M4 M7 / M8"
+  + " / G0 G43 H13 X1. Y2 Z-0.1 / G91 G1 X0.25 Z1.1 F12.5"
+
+test "an opening restates every setting, and rises before it moves sideways" {
+  expect opening_after(every_setting)
+    == "G20 / G17 G40 G80 G94 / G90 G55 / T3 M6 / G0 G43 H13 Z1. / S900 M4 / X1.25 Y2 / M7 / M8"
+      + " / T4 / G91 G1 F12.5"
+}
+
+test "an opening states nothing that the job hadn't" {
+  expect opening_after("G21 G90 G0 X1 Y2 Z3") == "G21 / G90 / G0 Z3 / X1 Y2"
+}
+
+test "an opening only starts and waits for a spindle that was running" {
+  expect opening_after("G21 G90 G0 X1 Y2 Z3 S900 M3", spin_up: "2.")
+    == "G21 / G90 / G0 Z3 / S900 M3 / G4 P2. / X1 Y2"
+  expect opening_after("G21 G90 G0 G49 X1 Y2 Z3 S900 M3 / M5", spin_up: "2.")
+    == "G21 / G90 / G0 G49 Z3 / S900 / X1 Y2"
+}
+
+test "running an opening brings back the state that it was written from" {
+  expect machine_after(opening_after(every_setting)) == machine_after(every_setting)
+}
