@@ -1,0 +1,131 @@
+// Cuts a job into the fewest sections that fit the controller's memory.
+import ./clearance { Clearance, Obstacle, obstacle }
+import ./job { Job }
+import ./number { Number }
+import ./opening
+
+pub data Settings { memory: Size, clearance: Clearance, spin_up: Number? = none }
+
+// Holds the job's lines from the place `from` up to the place `to`. `bytes` is the whole file.
+pub data Section { from: Size, to: Size, bytes: List<u8> }
+
+// A place where a section could begin, and the opening that it would need.
+data Start { place: Size, opening: Text }
+
+// The lines between these two places have no cut among them, and don't fit in one section.
+data Stuck { from: Size, to: Size }
+
+pub fn cut(job: Job, settings: Settings) -> List<Section> {
+  starts = find_starts(job, settings)
+  pack(job, starts, settings.memory) catch stuck {
+    fail TooLarge {
+      first_line: job.lines[stuck.from].number,
+      last_line: job.lines[stuck.to - 1].number,
+      settings,
+      least_memory: least_memory(job, starts),
+      near_miss: near_miss(job, stuck, settings.clearance),
+    }
+  }
+}
+
+fn find_starts(job: Job, settings: Settings) -> List<Start> {
+  var starts: List<Start> = [Start { place: 0, opening: "" }]
+  for place in 1..job.lines.size {
+    state = job.machine_at(place)
+    if settings.clearance.allows_cut(state) {
+      opening_lines = opening.lines(state, settings.spin_up)
+      starts.push(Start { place, opening: opening_lines.join(job.newline) + job.newline })
+    }
+  }
+
+  starts
+}
+
+fn pack(job: Job, starts: [Start], memory: Size) -> List<Section> {
+  stops = "M5{job.newline}M9{job.newline}M30{job.newline}"
+  closing = concat([stops, job.tail])
+  last_closing = if job.has_end() { job.tail } else { closing }
+
+  var sections = List<Section>(), current = 0
+  loop {
+    from = starts[current].place
+    top = concat([job.head, "(SECTION {sections.size + 1}){job.newline}", starts[current].opening])
+    rest = job.text_between(from, job.lines.size)
+    if top.size + rest.size + last_closing.size <= memory {
+      sections.push(Section { from, to: job.lines.size, bytes: top + rest + last_closing })
+      return sections
+    }
+
+    limit = job.offset_at(from) + memory - top.size - closing.size
+    current = best_start_after(job, starts, current, limit)
+      else fail Stuck { from, to: starts.get(current + 1)?.place else job.lines.size }
+    to = starts[current].place
+    sections.push(Section { from, to, bytes: top + job.text_between(from, to) + closing })
+  }
+}
+
+// Of the starts whose offset is within the limit, picks the one whose own section can reach
+// farthest. That's usually the last, but an earlier one may have a shorter opening.
+fn best_start_after(job: Job, starts: [Start], current: Size, limit: Int) -> Size? {
+  var best: Size? = none, best_reach = Int.min_value()
+  for index in current + 1..starts.size {
+    offset = job.offset_at(starts[index].place)
+    if offset > limit { break }
+    reach = offset - starts[index].opening.size
+    if reach >= best_reach {
+      best = index
+      best_reach = reach
+    }
+  }
+
+  best
+}
+
+pub data TooLarge {
+  first_line: Int,
+  last_line: Int,
+  settings: Settings,
+  least_memory: Size,
+  near_miss: NearMiss?,
+}
+
+// A line after which the tool is clear, but something else prevents a cut.
+pub data NearMiss { line: Int, obstacle: Obstacle }
+
+pub TooLarge is Shown {
+  fn text(self) -> Text {
+    var message = "lines {@first_line} to {@last_line} don't fit in a section of {@settings.memory}"
+      + " bytes, and have no place to cut at or above {@settings.clearance}."
+    if @near_miss is some(miss) {
+      message += " The tool is clear after line {miss.line}, but {miss.obstacle.message}."
+    }
+
+    "{message} The job needs a memory of at least {@least_memory} bytes."
+  }
+}
+
+// A job that fits in some memory fits in any larger one, so this can search by halves.
+fn least_memory(job: Job, starts: [Start]) -> Size {
+  var too_small: Size = 0, enough: Size = Size.largest()
+  while enough - too_small > 1 {
+    middle = too_small + (enough - too_small) / 2
+    if fits(job, starts, middle) { enough = middle } else { too_small = middle }
+  }
+
+  enough
+}
+
+fn fits(job: Job, starts: [Start], memory: Size) -> Bool {
+  _ = pack(job, starts, memory) catch _ { return false }
+  true
+}
+
+fn near_miss(job: Job, stuck: Stuck, clearance: Clearance) -> NearMiss? {
+  for line in job.lines[stuck.from..stuck.to - 1] {
+    if clearance.is_met_by(line.after) and obstacle(line.after) is some(found) {
+      return NearMiss { line: line.number, obstacle: found }
+    }
+  }
+
+  none
+}
