@@ -23,6 +23,12 @@ pub Number is Shown {
   }
 }
 
+pub Number is FromText {
+  misfit = "must be a number"
+
+  fn read(text: Str) -> Number? { Number.parse(text) }
+}
+
 // Returns none if the sum is too large.
 pub fn Number.plus(self, step: Number) -> Number? {
   Number { value: try Amount.of(@value + step.value), has_point: @has_point or step.has_point }

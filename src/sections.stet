@@ -9,6 +9,11 @@ pub data Settings { memory: Size, clearance: Clearance, spin_up: Number? = none 
 // Holds the job's lines from the place `from` up to the place `to`. `bytes` is the whole file.
 pub data Section { from: Size, to: Size, bytes: List<u8> }
 
+// The numbers are padded so that the files are listed in the order that they run.
+pub fn file_name(index: Size, count: Size) -> Text {
+  "section-{(index + 1).zero_pad(max(3, "{count}".size))}.nc"
+}
+
 // A place where a section could begin, and the opening that it would need.
 data Start { place: Size, opening: Text }
 

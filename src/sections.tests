@@ -58,3 +58,8 @@ test "an earlier cut is chosen if only its shorter opening leaves room" {
   source = "G21 G90 G0 X0 Y0 Z5 ({"a".repeat(40)})\nS1M3T2\nZ0 ({"b".repeat(44)})\nM30"
   expect texts(source, 93)[1].contains("X0 Y0 / S1M3T2 / Z0")
 }
+
+test "file names sort in running order" {
+  expect file_name(0, 2) == "section-001.nc"
+  expect file_name(8, 1000) == "section-0009.nc" and file_name(999, 1000) == "section-1000.nc"
+}
