@@ -3,6 +3,7 @@ import cli
 import file_trees
 import io
 import system
+import ./audit
 import ./clearance { Clearance }
 import ./job { Job }
 import ./number { Number }
@@ -60,6 +61,7 @@ fn run(options: Options) {
 
   job = Job.read(source) catch e { fail Failure.refused("{e}") }
   parts = sections.cut(job, settings) catch e { fail Failure.refused("{e}") }
+  if not audit.passes(job, parts, settings.clearance) { panic("the sections don't match the job") }
 
   var files = List<OutputFile>()
   for index, part in parts {

@@ -29,7 +29,7 @@ fn blocks(state: Machine, spin_up: Number?) -> [Block; 12] {
 }
 
 // `spin_up` is the P of a G4 that waits for the spindle.
-pub fn lines(state: Machine, spin_up: Number?) -> List<Text> {
+pub fn opening_lines(state: Machine, spin_up: Number?) -> List<Text> {
   blocks(state, spin_up).map(block => spelled(block)).filter(line => not line.is_empty())
 }
 

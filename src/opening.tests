@@ -1,7 +1,7 @@
 import ./helpers { machine_after }
 
 fn opening_after(job: Str, spin_up: Str = "") -> Text {
-  lines(machine_after(job), Number.parse(spin_up)).join(" / ")
+  opening_lines(machine_after(job), Number.parse(spin_up)).join(" / ")
 }
 
 const every_setting = "G20 G90 G17 G40 G80 G94 G55 / T3 M6 / T4 / S900 M4 M7 / M8"

@@ -2,12 +2,12 @@
 import ./clearance { Clearance, Obstacle, obstacle }
 import ./job { Job }
 import ./number { Number }
-import ./opening
+import ./opening { opening_lines }
 
 pub data Settings { memory: Size, clearance: Clearance, spin_up: Number? = none }
 
 // Holds the job's lines from the place `from` up to the place `to`. `bytes` is the whole file.
-pub data Section { from: Size, to: Size, bytes: List<u8> }
+pub data Section { from: Size, to: Size, opening: Text, bytes: List<u8> }
 
 // The numbers are padded so that the files are listed in the order that they run.
 pub fn file_name(index: Size, count: Size) -> Text {
@@ -38,8 +38,8 @@ fn find_starts(job: Job, settings: Settings) -> List<Start> {
   for place in 1..job.lines.size {
     state = job.machine_at(place)
     if settings.clearance.allows_cut(state) {
-      opening_lines = opening.lines(state, settings.spin_up)
-      starts.push(Start { place, opening: opening_lines.join(job.newline) + job.newline })
+      lines = opening_lines(state, settings.spin_up)
+      starts.push(Start { place, opening: lines.join(job.newline) + job.newline })
     }
   }
 
@@ -53,11 +53,11 @@ fn pack(job: Job, starts: [Start], memory: Size) -> List<Section> {
 
   var sections = List<Section>(), current = 0
   loop {
-    from = starts[current].place
-    top = concat([job.head, "(SECTION {sections.size + 1}){job.newline}", starts[current].opening])
+    Start { place: from, opening } = starts[current]
+    top = concat([job.head, "(SECTION {sections.size + 1}){job.newline}", opening])
     rest = job.text_between(from, job.lines.size)
     if top.size + rest.size + last_closing.size <= memory {
-      sections.push(Section { from, to: job.lines.size, bytes: top + rest + last_closing })
+      sections.push(Section { from, to: job.lines.size, opening, bytes: top + rest + last_closing })
       return sections
     }
 
@@ -65,7 +65,7 @@ fn pack(job: Job, starts: [Start], memory: Size) -> List<Section> {
     current = best_start_after(job, starts, current, limit)
       else fail Stuck { from, to: starts.get(current + 1)?.place else job.lines.size }
     to = starts[current].place
-    sections.push(Section { from, to, bytes: top + job.text_between(from, to) + closing })
+    sections.push(Section { from, to, opening, bytes: top + job.text_between(from, to) + closing })
   }
 }
 

@@ -1,0 +1,39 @@
+import ./helpers { two_slots }
+import ./sections { Settings, cut }
+
+const five_mm = Clearance { height: 5, units: :millimeters }
+
+fn two_sections() -> List<Section> {
+  cut(Job.read(two_slots), Settings { memory: 200, clearance: five_mm })
+}
+
+fn passes_after_replacing(index: Size, right: Str, wrong: Str) -> Bool {
+  var sections = two_sections()
+  sections[index].bytes = sections[index].bytes.replace(right, wrong)
+  passes(Job.read(two_slots), sections, five_mm)
+}
+
+test "the real sections pass" { expect passes(Job.read(two_slots), two_sections(), five_mm) }
+
+test "a section that's missing, repeated or out of order is caught" {
+  all = two_sections()
+  order: List<Size> = each([], [0], [1], [1, 0], [0, 0, 1])
+  expect not passes(Job.read(two_slots), order.map(index => all[index]), five_mm)
+}
+
+test "a wrong setting in an opening is caught" {
+  (right, wrong) =
+    each(("F120.", "F12."), ("G1 F", "F"), ("G21", "G20"), ("T1", "T2"), ("M8", "M7"))
+  expect not passes_after_replacing(1, right, wrong)
+}
+
+test "an opening that moves sideways before it has risen is caught" {
+  expect not passes_after_replacing(1, "G90 G54", "G90 G54 G0 X9.")
+}
+
+test "a changed line of the job is caught" { expect not passes_after_replacing(0, "X40.", "X41.") }
+
+test "a closing that moves or doesn't end is caught" {
+  expect not passes_after_replacing(0, "M9", "Z0")
+  expect not passes_after_replacing(0, "M30", "M0")
+}
