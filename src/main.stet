@@ -8,6 +8,7 @@ import ./clearance { Clearance }
 import ./job { Job }
 import ./number { Number }
 import ./sections { Settings }
+import ./sheet { sheet }
 
 // Cuts a G-code job into sections that fit a controller's memory.
 data Options {
@@ -30,6 +31,8 @@ Options is cli.Cli {
 }
 
 type Failure = refused(Text) | unreadable(Text) | unsaved(Text)
+
+const sheet_name = "sheet.txt"
 
 data OutputFile { name: Text, bytes: List<u8> }
 
@@ -68,9 +71,13 @@ fn run(options: Options) {
     files.push(OutputFile { name: sections.file_name(index, parts.size), bytes: part.bytes })
   }
 
+  review = sheet("{options.job}", job, parts, settings)
+  files.push(OutputFile { name: sheet_name, bytes: review.into_bytes() })
   save(options.out.path(), files) catch e { fail Failure.unsaved("can't save {options.out}: {e}") }
 
-  Console.print("Wrote {parts.size.with_noun("section", "sections")}.")
+  Console.print(
+    "Wrote {parts.size.with_noun("section", "sections")}. Review {sheet_name} before you run any."
+  )
 }
 
 fn report(exit_code: u8, message: Str) -> u8 {

@@ -14,13 +14,14 @@ fn failure(exit_code: u8, message: Str) -> CommandResult {
   CommandResult { exit_code, stderr: "gcut: {message}\n" }
 }
 
-test "writes numbered sections" with scenarios {
+test "writes numbered sections and a sheet" with scenarios {
   with_tool(() => {
     expect run_command("{cut_in_two} --spin-up 2.")
-      == CommandResult { stdout: "Wrote 2 sections.\n" }
+      == CommandResult { stdout: "Wrote 2 sections. Review sheet.txt before you run any.\n" }
     expect read_file("out/section-001.nc") is some(first) and first.contains("(SECTION 1)")
     expect read_file("out/section-002.nc") is some(second) and second.contains("M3\nG4 P2.\n")
     expect read_file("out/section-003.nc") is none
+    expect read_file("out/sheet.txt") is some(review) and review.contains("Job        job.nc\n")
   })
 }
 

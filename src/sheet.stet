@@ -1,0 +1,103 @@
+// The sheet that the machinist reviews before running any section.
+import unicode
+import ./block { Axes }
+import ./job { Job, Line }
+import ./number { Number }
+import ./sections { Section, Settings, file_name }
+
+pub fn sheet(job_name: Str, job: Job, sections: [Section], settings: Settings) -> Text {
+  var parts: List<Text> = [
+    "REVIEW SHEET\n" + summary(job_name, job, sections.size, settings),
+    "BEFORE YOU RUN\n" + checklist(job, sections, settings),
+  ]
+
+  for index, section in sections {
+    parts.push("{file_name(index, sections.size)}\n{details(job, section, settings.memory)}")
+  }
+
+  parts.join("\n")
+}
+
+fn summary(job_name: Str, job: Job, section_count: Size, settings: Settings) -> Text {
+  indented_table([
+    ["Job", job_name],
+    ["Units", job.machine_at(job.lines.size).units?.name else "not stated"],
+    ["Memory", "{settings.memory} bytes"],
+    ["Clearance", "{settings.clearance}"],
+    ["Sections", "{section_count}"],
+  ])
+}
+
+// What the sections take for granted, and only the machinist can confirm.
+fn checklist(job: Job, sections: [Section], settings: Settings) -> Text {
+  inherited = sections.map(section => job.machine_at(section.from))
+  var checks: List<Text> = []
+  if sections.size > 1 {
+    checks.push(
+      "At {settings.clearance}, every tool clears the part, clamps and all else on the table."
+    )
+    checks.push("The sections will run in order, with no change to the part or the offsets.")
+  }
+
+  if inherited.any(state => state.tool is not none) {
+    checks.push("M6 is safe where a section ends, and with that tool already in the spindle.")
+  }
+
+  if inherited.any(state => state.spin != :stopped) {
+    checks.push(
+      if settings.spin_up is some(time) {
+        "G4 P{time} is long enough for the spindle to reach its speed."
+      } else {
+        "The controller waits for the spindle to reach its speed. If not, use --spin-up."
+      }
+    )
+  }
+
+  checks.push("The controller has {settings.memory} bytes free for each section.")
+  checks.map(check => "  [ ] {check}\n").join("")
+}
+
+fn details(job: Job, section: Section, memory: Size) -> Text {
+  lines = job.lines[section.from..section.to]
+  is_last = section.to == job.lines.size
+  var rows: List<List<Text>> = [
+    ["Job lines", "{lines[0].number} to {lines[lines.size - 1].number}"],
+    ["Size", "{section.bytes.size} of {memory} bytes"],
+    ["Tools", tools_used(lines)],
+    ["Starts at", position_text(job.machine_at(section.from).position)],
+    ["Lowest Z", lowest_z(lines).map(z => "Z{z}") else "not known"],
+    ["Ends at", position_text(job.machine_at(section.to).position)],
+  ]
+
+  for index, line in section.opening.lines() {
+    rows.push([if index == 0 { "Opening" } else { "" }, line])
+  }
+
+  rows.push(["Closing", if is_last and job.has_end() { "the job's own" } else { "M5, M9, M30" }])
+  rows.push(["Checked by", "____________"])
+  indented_table(rows)
+}
+
+fn tools_used(lines: [Line]) -> Text {
+  var tools = Set<u32>()
+  for line in lines {
+    if line.is_move and line.after.tool is some(tool) { tools.add(tool) }
+  }
+
+  if tools.is_empty() { "none named" } else { tools.map(tool => "T{tool}").join(", ") }
+}
+
+fn lowest_z(lines: [Line]) -> Number? {
+  lines.filter_map(line => line.after.position.z).min_by(z => z.value)
+}
+
+fn position_text(position: Axes) -> Text {
+  if position.is_empty() { return "not known" }
+  "X{coordinate(position.x)} Y{coordinate(position.y)} Z{coordinate(position.z)}"
+}
+
+fn coordinate(axis: Number?) -> Text { axis.map(number => "{number}") else "?" }
+
+fn indented_table(rows: [List<Text>]) -> Text {
+  unicode.format_table(rows, []).lines().map(line => "  {line}\n").join("")
+}

@@ -1,0 +1,68 @@
+import ./clearance { Clearance }
+import ./helpers { two_slots }
+import ./sections { cut }
+
+fn sheet_for(source: Str, memory: Size, spin_up: Number? = none) -> Text {
+  settings = Settings { memory, clearance: Clearance { height: 5, units: :millimeters }, spin_up }
+  job = Job.read(source)
+  sheet("slots.nc", job, cut(job, settings), settings)
+}
+
+test "the sheet shows where each section lies, and what was added to it" {
+  expect sheet_for(two_slots, 200) == """
+    REVIEW SHEET
+      Job        slots.nc
+      Units      millimeters
+      Memory     200 bytes
+      Clearance  5mm
+      Sections   2
+
+    BEFORE YOU RUN
+      [ ] At 5mm, every tool clears the part, clamps and all else on the table.
+      [ ] The sections will run in order, with no change to the part or the offsets.
+      [ ] M6 is safe where a section ends, and with that tool already in the spindle.
+      [ ] The controller waits for the spindle to reach its speed. If not, use --spin-up.
+      [ ] The controller has 200 bytes free for each section.
+
+    section-001.nc
+      Job lines   3 to 11
+      Size        157 of 200 bytes
+      Tools       T1
+      Starts at   not known
+      Lowest Z    Z-1.
+      Ends at     X40. Y20. Z5.
+      Closing     M5, M9, M30
+      Checked by  ____________
+
+    section-002.nc
+      Job lines   12 to 15
+      Size        174 of 200 bytes
+      Tools       T1
+      Starts at   X40. Y20. Z5.
+      Lowest Z    Z-1.
+      Ends at     X0. Y20. Z25.
+      Opening     G21
+                  G90 G54
+                  T1 M6
+                  G0 G43 H1 Z5.
+                  S2000 M3
+                  X40. Y20.
+                  M8
+                  G1 F120.
+      Closing     the job's own
+      Checked by  ____________
+
+    """
+}
+
+test "the checklist only has what the sections rely on" {
+  expect sheet_for(two_slots, 200, spin_up: Number.parse("2."))
+    .contains("[ ] G4 P2. is long enough")
+  expect sheet_for(two_slots, 999).count("[ ]") == 1
+}
+
+test "the sheet doesn't guess at what the job never says" {
+  text = sheet_for("G21 G90 G0 X1.", 99)
+  expect text.contains("X1. Y? Z?") and text.contains("Lowest Z    not known")
+  expect text.contains("none named") and text.contains("M5, M9, M30")
+}
