@@ -1,11 +1,12 @@
 // A whole program, read line by line, with the machine's state after each line.
-import ./block { Block, Invalid }
+import ./block { Axes, Block, Invalid }
 import ./machine { Machine, Untrackable }
 import ./words { Unreadable }
 
 pub data Line {
   number: Int,  // in the original file
   end: Size,    // in the job's body
+  axes: Axes,   // as they were written
   is_move: Bool,
   after: Machine,
 }
@@ -115,7 +116,7 @@ fn Job.push(edit self, number: Int, line: [u8], block: Block) {
   after = @machine_at(@lines.size).after(block)
   @body.extend(line)
   @body.extend(@newline)
-  @lines.push(Line { number, end: @body.size, is_move: block.is_move(), after })
+  @lines.push(Line { number, end: @body.size, axes: block.axes, is_move: block.is_move(), after })
 }
 
 fn Reader.finish(take self) -> Job {

@@ -9,6 +9,7 @@ import ./job { Job }
 import ./number { Number }
 import ./sections { Settings }
 import ./sheet { sheet }
+import ./warnings
 
 // Cuts a G-code job into sections that fit a controller's memory.
 data Options {
@@ -71,10 +72,12 @@ fn run(options: Options) {
     files.push(OutputFile { name: sections.file_name(index, parts.size), bytes: part.bytes })
   }
 
-  review = sheet("{options.job}", job, parts, settings)
+  concerns = warnings.find(job, settings.clearance)
+  review = sheet("{options.job}", job, parts, settings, concerns)
   files.push(OutputFile { name: sheet_name, bytes: review.into_bytes() })
   save(options.out.path(), files) catch e { fail Failure.unsaved("can't save {options.out}: {e}") }
 
+  for warning in concerns { io.print_error("gcut: warning: {warning}") }
   Console.print(
     "Wrote {parts.size.with_noun("section", "sections")}. Review {sheet_name} before you run any."
   )

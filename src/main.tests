@@ -6,6 +6,9 @@ import ./helpers { two_slots }
 
 const cut_in_two = "job.nc --out out --memory 200 --clearance 5mm"
 
+const feed_warning = "line 11: a sideways feed is at or above the clearance height."
+  + " If it cuts metal, that height is too low.\n"
+
 fn with_tool(scene: fn()) {
   scenarios.run(main, autostart: false, files: [("job.nc", two_slots)], scene)
 }
@@ -16,12 +19,16 @@ fn failure(exit_code: u8, message: Str) -> CommandResult {
 
 test "writes numbered sections and a sheet" with scenarios {
   with_tool(() => {
-    expect run_command("{cut_in_two} --spin-up 2.")
-      == CommandResult { stdout: "Wrote 2 sections. Review sheet.txt before you run any.\n" }
+    expect run_command("{cut_in_two} --spin-up 2.") == CommandResult {
+      stdout: "Wrote 2 sections. Review sheet.txt before you run any.\n",
+      stderr: "gcut: warning: {feed_warning}",
+    }
+
     expect read_file("out/section-001.nc") is some(first) and first.contains("(SECTION 1)")
     expect read_file("out/section-002.nc") is some(second) and second.contains("M3\nG4 P2.\n")
     expect read_file("out/section-003.nc") is none
     expect read_file("out/sheet.txt") is some(review) and review.contains("Job        job.nc\n")
+    expect read_file("out/sheet.txt") is some(warned) and warned.contains("[ ] {feed_warning}")
   })
 }
 

@@ -4,10 +4,18 @@ import ./block { Axes }
 import ./job { Job, Line }
 import ./number { Number }
 import ./sections { Section, Settings, file_name }
+import ./warnings { Warning }
 
-pub fn sheet(job_name: Str, job: Job, sections: [Section], settings: Settings) -> Text {
+pub fn sheet(
+  job_name: Str,
+  job: Job,
+  sections: [Section],
+  settings: Settings,
+  warnings: [Warning],
+) -> Text {
   var parts: List<Text> = [
     "REVIEW SHEET\n" + summary(job_name, job, sections.size, settings),
+    "WARNINGS\n" + warning_list(warnings),
     "BEFORE YOU RUN\n" + checklist(job, sections, settings),
   ]
 
@@ -26,6 +34,11 @@ fn summary(job_name: Str, job: Job, section_count: Size, settings: Settings) -> 
     ["Clearance", "{settings.clearance}"],
     ["Sections", "{section_count}"],
   ])
+}
+
+fn warning_list(warnings: [Warning]) -> Text {
+  if warnings.is_empty() { return "  None\n" }
+  warnings.map(warning => "  [ ] {warning}\n").join("")
 }
 
 // What the sections take for granted, and only the machinist can confirm.

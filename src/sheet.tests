@@ -5,7 +5,7 @@ import ./sections { cut }
 fn sheet_for(source: Str, memory: Size, spin_up: Number? = none) -> Text {
   settings = Settings { memory, clearance: Clearance { height: 5, units: :millimeters }, spin_up }
   job = Job.read(source)
-  sheet("slots.nc", job, cut(job, settings), settings)
+  sheet("slots.nc", job, cut(job, settings), settings, [])
 }
 
 test "the sheet shows where each section lies, and what was added to it" {
@@ -16,6 +16,9 @@ test "the sheet shows where each section lies, and what was added to it" {
       Memory     200 bytes
       Clearance  5mm
       Sections   2
+
+    WARNINGS
+      None
 
     BEFORE YOU RUN
       [ ] At 5mm, every tool clears the part, clamps and all else on the table.

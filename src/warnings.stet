@@ -1,0 +1,65 @@
+// Things that don't block a conversion, but that may mean the job isn't what we took it for.
+import ./block { Units }
+import ./clearance { Clearance }
+import ./job { Job }
+import ./number { Exact }
+
+pub table Concern   | message: Str {
+  feeds_while_clear | "a sideways feed is at or above the clearance height. If it cuts metal, that height is too low"
+  no_point          | "a coordinate has no decimal point. Heights were judged as if the controller reads Z5 as Z5.0"
+  fine_step         | "an incremental move is finer than 0.001mm or 0.0001in. If the controller rounds it, an opening's position will be off"
+  no_end            | "the job stops without M2 or M30. Check that the file is complete"
+}
+
+pub data Warning { concern: Concern, first_line: Int, count: Size }
+
+pub Warning is Shown {
+  fn text(self) -> Text {
+    others = if @count > 1 { " and {@count - 1} more" } else { "" }
+    "line {@first_line}{others}: {@concern.message}."
+  }
+}
+
+pub fn find(job: Job, clearance: Clearance) -> List<Warning> {
+  var found = Map<Concern, Warning>()
+  for index, line in job.lines {
+    for concern in Concern.all {
+      if applies(concern, job, index, clearance) {
+        found.get_or_insert(concern, Warning {
+          concern,
+          first_line: line.number,
+          count: 0,
+        }).count += 1
+      }
+    }
+  }
+
+  found.values()
+}
+
+fn applies(concern: Concern, job: Job, index: Size, clearance: Clearance) -> Bool {
+  line = job.lines[index]
+  coordinates = [line.axes.x, line.axes.y, line.axes.z]
+  match concern {
+    :feeds_while_clear => line.is_move
+      and line.after.motion is some(motion)
+      and (motion.is_arc or (motion == :straight and goes_sideways(job, index)))
+      and clearance.is_met_by(job.machine_at(index))
+      and clearance.is_met_by(line.after)
+    :no_point => coordinates.any(axis => axis is some(at) and not at.has_point and at.value != 0)
+    :fine_step => line.after.distance == :incremental
+      and line.after.units is some(units)
+      and coordinates.any(axis => axis is some(step) and step.value % usual_resolution(units) != 0)
+    :no_end => index == job.lines.size - 1 and not job.has_end()
+  }
+}
+
+fn goes_sideways(job: Job, index: Size) -> Bool {
+  from = job.machine_at(index).position
+  to = job.machine_at(index + 1).position
+  from.x?.value != to.x?.value or from.y?.value != to.y?.value
+}
+
+fn usual_resolution(units: Units) -> Exact {
+  if units == :inches { 0.0001 } else { 0.001 }
+}
