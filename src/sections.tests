@@ -1,4 +1,6 @@
+import ./audit
 import ./helpers { two_slots }
+import ./model { Habits, Mill, Step, job_of }
 
 fn settings_with(memory: Size) -> Settings {
   Settings { memory, clearance: Clearance { height: 5, units: :millimeters } }
@@ -62,4 +64,74 @@ test "an earlier cut is chosen if only its shorter opening leaves room" {
 test "file names sort in running order" {
   expect file_name(0, 2) == "section-001.nc"
   expect file_name(8, 1000) == "section-0009.nc" and file_name(999, 1000) == "section-1000.nc"
+}
+
+// A memory near the least that will do, which makes for many cuts.
+fn tight_settings(job: Job, spare: u8) -> Settings {
+  settings_with(least_memory(job, find_starts(job, settings_with(0))) + spare / 4)
+}
+
+test "a model mill makes the same moves from the sections as from the job" (
+  steps: List<Step>,
+  habits: Habits,
+  spare: u8,
+) {
+  source = job_of(steps)
+  job = Job.read(source)
+  settings = tight_settings(job, spare)
+  sections = cut(job, settings)
+  expect audit.passes(job, sections, settings.clearance)
+
+  var whole = Mill { habits }, in_pieces = Mill { habits }
+  whole.run(source)
+  for index, section in sections {
+    expect section.bytes.size <= settings.memory
+    if index > 0 {
+      expect in_pieces.at[2] - in_pieces.origin - in_pieces.length >= 5000
+      in_pieces.disturb()
+    }
+
+    in_pieces.run(section.bytes.utf8_lossy())
+    expect in_pieces.spindle == "M5" and in_pieces.coolant.is_empty()
+  }
+
+  expect in_pieces.moves.filter(move => move.label is not none) == whole.moves
+  for added in in_pieces.moves.filter(move => move.label is none) {
+    expect added.motion == "G0" and added.tip_height >= 5000
+    expect added.from[2] == added.to[2] or added.from[..2] == added.to[..2]
+  }
+}
+
+// Tries every way to cut a job that has no marks and its own end, one section at a time.
+fn fewest_sections(job: Job, starts: [Start], memory: Size) -> Int? {
+  var reached = starts[..1].map(start => start.place)
+  for count in 1..=starts.size {
+    room = memory - "(SECTION {count})\n".size
+    froms = starts.filter(start => reached.has(start.place))
+    if froms.any(
+      from => from.opening.size + job.text_between(from.place, job.lines.size).size <= room
+    ) {
+      return count
+    }
+
+    reached = starts
+      .map(start => start.place)
+      .filter(
+        to => froms.any(
+          from => from.place < to
+            and from.opening.size + job.text_between(from.place, to).size + "M5\nM9\nM30\n".size
+              <= room
+        )
+      )
+  }
+
+  none
+}
+
+test "no other choice of cuts needs fewer sections or less memory" (steps: List<Step>, spare: u8) {
+  job = Job.read(job_of(steps))
+  settings = tight_settings(job, spare)
+  starts = find_starts(job, settings)
+  expect fewest_sections(job, starts, settings.memory) == cut(job, settings).size
+  expect fewest_sections(job, starts, least_memory(job, starts) - 1) is none
 }
