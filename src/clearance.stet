@@ -20,12 +20,25 @@ pub Clearance is FromText {
   }
 }
 
+// Whether the tool is known to be at or above the clearance height.
+pub spec fn is_raised(state: Machine, clearance: Clearance) -> Bool {
+  z = state.position.z else return false
+  units = state.units else return false
+  match (units, clearance.units) {
+    (:inches, :millimeters) => z.value.units * 254 >= clearance.height.units * 10
+    (:millimeters, :inches) => z.value.units * 10 >= clearance.height.units * 254
+    else => z.value >= clearance.height
+  }
+}
+
 // An inch is exactly 254 tenths of a millimeter, so comparing in these never rounds.
 fn in_common_units(length: Amount, units: Units) -> i128 {
   i128(length.units) * if units == :inches { 254 } else { 10 }
 }
 
 pub fn Clearance.is_met_by(self, state: Machine) -> Bool {
+  claim result == is_raised(state, self)
+
   z = state.position.z else return false
   units = state.units else return false
   in_common_units(z.value, units) >= in_common_units(@height, @units)

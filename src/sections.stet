@@ -1,5 +1,5 @@
 // Cuts a job into the fewest sections that fit the controller's memory.
-import ./clearance { Clearance, Obstacle, obstacle }
+import ./clearance { Clearance, Obstacle, is_raised, obstacle }
 import ./job { Job }
 import ./number { Number }
 import ./opening { opening_lines }
@@ -20,7 +20,37 @@ data Start { place: Size, opening: Text }
 // The lines between these two places have no cut among them, and don't fit in one section.
 data Stuck { from: Size, to: Size }
 
+// The sections follow one another from the start of the job to this place, with no gap or overlap.
+spec fn run_up_to(sections: [Section], place: Int) -> Bool {
+  if sections.is_empty() { return place == 0 }
+  sections[0].from == 0
+    and sections[sections.size - 1].to == place
+    and every i in 1..sections.size { sections[i - 1].to == sections[i].from }
+}
+
+spec fn holds_its_lines(section: Section, job: Job) -> Bool {
+  section.bytes.contains(job.text_between(section.from, section.to))
+}
+
 pub fn cut(job: Job, settings: Settings) -> List<Section> {
+  // Every section fits in memory.
+  claim if succeeds {
+    every section in result { section.bytes.size <= settings.memory }
+  }
+
+  // Every cut is at or above the clearance height.
+  claim if succeeds {
+    every section in result {
+      section.to == job.lines.size or is_raised(job.machine_at(section.to), settings.clearance)
+    }
+  }
+
+  // The job's lines are shared out in order, and each section has its share unchanged.
+  claim if succeeds { run_up_to(result, job.lines.size) }
+  claim if succeeds {
+    every section in result { holds_its_lines(section, job) }
+  }
+
   starts = find_starts(job, settings)
   pack(job, starts, settings.memory) catch stuck {
     fail TooLarge {
@@ -34,6 +64,11 @@ pub fn cut(job: Job, settings: Settings) -> List<Section> {
 }
 
 fn find_starts(job: Job, settings: Settings) -> List<Start> {
+  claim result.size > 0 and result[0].place == 0
+  claim every i in 1..result.size {
+    is_raised(job.machine_at(result[i].place), settings.clearance)
+  }
+
   var starts: List<Start> = [Start { place: 0, opening: "" }]
   for place in 1..job.lines.size {
     state = job.machine_at(place)
@@ -47,6 +82,16 @@ fn find_starts(job: Job, settings: Settings) -> List<Start> {
 }
 
 fn pack(job: Job, starts: [Start], memory: Size) -> List<Section> {
+  require starts.size > 0 and starts[0].place == 0
+  claim if succeeds {
+    run_up_to(result, job.lines.size) and every section in result {
+      section.bytes.size <= memory
+        and holds_its_lines(section, job)
+        and (section.to == job.lines.size
+          or any i in 1..starts.size { starts[i].place == section.to })
+    }
+  }
+
   stops = "M5{job.newline}M9{job.newline}M30{job.newline}"
   closing = concat([stops, job.tail])
   last_closing = if job.has_end() { job.tail } else { closing }
@@ -57,7 +102,13 @@ fn pack(job: Job, starts: [Start], memory: Size) -> List<Section> {
     top = concat([job.head, "(SECTION {sections.size + 1}){job.newline}", opening])
     rest = job.text_between(from, job.lines.size)
     if top.size + rest.size + last_closing.size <= memory {
-      sections.push(Section { from, to: job.lines.size, opening, bytes: top + rest + last_closing })
+      sections.push(Section {
+        from,
+        to: job.lines.size,
+        opening,
+        bytes: framed(top, rest, last_closing),
+      })
+
       return sections
     }
 
@@ -65,13 +116,30 @@ fn pack(job: Job, starts: [Start], memory: Size) -> List<Section> {
     current = best_start_after(job, starts, current, limit)
       else fail Stuck { from, to: starts.get(current + 1)?.place else job.lines.size }
     to = starts[current].place
-    sections.push(Section { from, to, opening, bytes: top + job.text_between(from, to) + closing })
+    sections.push(Section {
+      from,
+      to,
+      opening,
+      bytes: framed(top, job.text_between(from, to), closing),
+    })
   }
+}
+
+fn framed(top: [u8], lines: [u8], closing: [u8]) -> List<u8> {
+  claim result.size == top.size + lines.size + closing.size and result.contains(lines)
+
+  bytes = top + lines + closing
+  prove bytes[top.size..top.size + lines.size] == lines
+  bytes
 }
 
 // Of the starts whose offset is within the limit, picks the one whose own section can reach
 // farthest. That's usually the last, but an earlier one may have a shorter opening.
 fn best_start_after(job: Job, starts: [Start], current: Size, limit: Int) -> Size? {
+  claim if result is some(index) {
+    current < index < starts.size and job.offset_at(starts[index].place) <= limit
+  }
+
   var best: Size? = none, best_reach = Int.min_value()
   for index in current + 1..starts.size {
     offset = job.offset_at(starts[index].place)
