@@ -110,7 +110,21 @@ type Draft {
   h: u32? = none,
 }
 
+// The subset, as README.md lists it.
+spec fn is_known(word: Word) -> Bool {
+  match word.letter {
+    'G' => word.number.whole()
+      is some(0..=4 | 17 | 20 | 21 | 28 | 40 | 43 | 49 | 54..=59 | 80 | 90 | 91 | 94)
+    'M' => word.number.whole() is some(0..=9 | 30)
+    else => word.letter is 'X' | 'Y' | 'Z' | 'I' | 'J' | 'R' | 'F' | 'S' | 'T' | 'H' | 'P' | 'N'
+  }
+}
+
 pub fn Block.of(words: [Word]) -> Block {
+  claim if succeeds {
+    every word in words { is_known(word) }
+  }
+
   var draft = Draft {}
   for word in words { draft.add(word) }
   draft.finish()

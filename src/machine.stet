@@ -28,6 +28,11 @@ pub data Machine {
   has_ended: Bool = false,
 }
 
+// True of a fresh machine, and so of every state that a job reaches.
+pub fn Machine.is_coherent(self) -> Bool {
+  @position.is_empty() or (@units is not none and @distance is not none and @motion is not none)
+}
+
 // Why a block can't be followed, given the ones before it.
 pub table Untrackable | message: Str {
   no_units            | "a move or a feed rate comes before G20 or G21 has set the units"
@@ -44,6 +49,15 @@ pub table Untrackable | message: Str {
 // Carries out a block's words in the order that a controller does, whatever their order on the
 // line.
 pub fn Machine.after(self, block: Block) -> Machine {
+  claim if succeeds and @is_coherent() { result.is_coherent() }
+
+  // A height is never carried over a tool change, a trip home or a new work offset.
+  claim if succeeds and result.position.z is some(z) {
+    not block.changes_tool
+      and not (block.goes_home and block.axes.z is not none)
+      and (result.work_offset == @work_offset or block.axes.z == z)
+  }
+
   var next = self
   next.set_modes(block)
   next.set_tool(block)

@@ -11,6 +11,13 @@ import ./sections { Settings }
 import ./sheet { sheet }
 import ./warnings
 
+// Nothing is saved unless the job was read, cut and replayed without a fault.
+claim before save(_, _) {
+  Job.read returned _ and sections.cut returned _ and audit.passes returned true
+}
+
+claim never uses files except [files.read, save]
+
 // Cuts a G-code job into sections that fit a controller's memory.
 data Options {
   job: cli.FileOrDash,
@@ -20,7 +27,7 @@ data Options {
   spin_up: Dwell?,       // add G4 with this P after restarting the spindle
 }
 
-type Memory = Size where it > 0, "must be above zero"
+type Memory = Size where it >= 1
 type Dwell = Number where it.value > 0, "must be above zero"
 
 Options is cli.Cli {

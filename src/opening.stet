@@ -1,5 +1,6 @@
 // The lines that bring a freshly reset machine to the state that a section inherits.
 import ./block { Axes, Block }
+import ./clearance { obstacle }
 import ./machine { Machine }
 import ./number { Number }
 
@@ -26,6 +27,17 @@ fn blocks(state: Machine, spin_up: Number?) -> [Block; 12] {
       feed: state.feed,
     },
   ]
+}
+
+// Wherever a cut is allowed, its opening takes a machine that knows nothing to exactly the state
+// that the job had reached.
+pub fn restores_state(state: Machine, spin_up: Number?) -> Bool {
+  require state.is_coherent(), state.position.z is not none, obstacle(state) is none
+  claim succeeds and result
+
+  var fresh = Machine {}
+  for block in blocks(state, spin_up) { fresh = fresh.after(block) }
+  fresh == state
 }
 
 // `spin_up` is the P of a G4 that waits for the spindle.
