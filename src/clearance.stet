@@ -44,24 +44,28 @@ pub fn Clearance.is_met_by(self, state: Machine) -> Bool {
   in_common_units(z.value, units) >= in_common_units(@height, @units)
 }
 
-// Why a job can't be cut at a place, even though the tool is clear there.
+// Why a job can't be cut at a place, even though Z is high enough there.
 pub table Obstacle | message: Str {
   unknown_xy       | "X or Y isn't known"
   spin_in_doubt    | "the spindle hasn't had M3, M4 or M5 since a pause or a tool change"
   length_in_doubt  | "G43 hasn't been stated since a tool change or G28"
+  no_length        | "G43 isn't in effect, so Z isn't the height of the tool's tip"
   arc_mode         | "G2 or G3 is in effect, and can't be restated without a move"
   ended            | "the program has ended"
 }
 
-pub fn obstacle(state: Machine) -> Obstacle? {
+// `uses_lengths` is whether the job has a G43 anywhere. If so, its Z is only the height of the
+// tool's tip while one is in effect.
+pub fn obstacle(state: Machine, uses_lengths: Bool) -> Obstacle? {
   if state.has_ended { return :ended }
   if state.position.x is none or state.position.y is none { return :unknown_xy }
   if state.is_spin_in_doubt { return :spin_in_doubt }
   if state.is_length_in_doubt { return :length_in_doubt }
+  if uses_lengths and not state.has_tool_length() { return :no_length }
   if state.motion is some(motion) and motion.is_arc { return :arc_mode }
   none
 }
 
-pub fn Clearance.allows_cut(self, state: Machine) -> Bool {
-  @is_met_by(state) and obstacle(state) is none
+pub fn Clearance.allows_cut(self, state: Machine, uses_lengths: Bool) -> Bool {
+  @is_met_by(state) and obstacle(state, uses_lengths) is none
 }

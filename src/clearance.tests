@@ -1,9 +1,12 @@
 import ./helpers { machine_after }
 
-fn allows_cut(clearance: Str, lines: Str) -> Bool {
-  (Clearance.read(clearance) else panic("the test's height is valid")).allows_cut(
-    machine_after(lines)
-  )
+fn allows_cut(height: Str, lines: Str) -> Bool {
+  clearance = Clearance.read(height) else panic("the test's height is valid")
+  clearance.allows_cut(machine_after(lines), uses_lengths: false)
+}
+
+fn obstacle_after(lines: Str) -> Obstacle? {
+  obstacle(machine_after(lines), uses_lengths: lines.contains("G43"))
 }
 
 test "a clearance height needs its units" {
@@ -30,11 +33,12 @@ test "a height that isn't known is never clear" {
 
 test "a clear place may still be one that can't be restated" {
   start = "G21 G90 G0 G43 H1 X0 Y0 Z9 M3"
-  expect obstacle(machine_after(start)) is none
-  expect obstacle(machine_after("G21 G90 G0 X0 Z9")) == :unknown_xy
-  expect obstacle(machine_after("{start} / M0")) == :spin_in_doubt
-  expect obstacle(machine_after("{start} / T2 M6 / M3 X0 Y0 Z9")) == :length_in_doubt
-  expect obstacle(machine_after("{start} / G2 I1 F9")) == :arc_mode
-  expect obstacle(machine_after("{start} / M30")) == :ended
+  expect obstacle_after(start) is none
+  expect obstacle_after("G21 G90 G0 X0 Z9") == :unknown_xy
+  expect obstacle_after("{start} / M0") == :spin_in_doubt
+  expect obstacle_after("{start} / T2 M6 / M3 X0 Y0 Z9") == :length_in_doubt
+  expect obstacle_after("{start} / G49 Z200") == :no_length
+  expect obstacle_after("{start} / G2 I1 F9") == :arc_mode
+  expect obstacle_after("{start} / M30") == :ended
   expect not allows_cut("5mm", "{start} / M0")
 }

@@ -40,6 +40,8 @@ pub fn Job.text_between(self, from: Size, to: Size) -> [u8] {
 // Whether the job has its own M2 or M30.
 pub fn Job.has_end(self) -> Bool { @machine_at(@lines.size).has_ended }
 
+pub fn Job.uses_tool_lengths(self) -> Bool { @lines.any(line => line.after.has_tool_length()) }
+
 pub type BadJob = bad_line(number: Int, reason: Text) | no_commands
 
 pub BadJob is Shown {

@@ -28,6 +28,8 @@ pub data Machine {
   has_ended: Bool = false,
 }
 
+pub fn Machine.has_tool_length(self) -> Bool { @tool_length is some(:offset(_)) }
+
 // True of a fresh machine, and so of every state that a job reaches.
 pub fn Machine.is_coherent(self) -> Bool {
   @position.is_empty() or (@units is not none and @distance is not none and @motion is not none)
@@ -177,4 +179,4 @@ fn Machine.stop_coolant(edit self) {
 }
 
 fn Machine.doubt_spin(edit self) { @is_spin_in_doubt = @spin != :stopped }
-fn Machine.doubt_length(edit self) { @is_length_in_doubt = @tool_length is some(:offset(_)) }
+fn Machine.doubt_length(edit self) { @is_length_in_doubt = @has_tool_length() }

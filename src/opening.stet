@@ -32,7 +32,9 @@ fn blocks(state: Machine, spin_up: Number?) -> [Block; 12] {
 // Wherever a cut is allowed, its opening takes a machine that knows nothing to exactly the state
 // that the job had reached.
 pub fn restores_state(state: Machine, spin_up: Number?) -> Bool {
-  require state.is_coherent(), state.position.z is not none, obstacle(state) is none
+  require state.is_coherent(),
+    state.position.z is not none,
+    obstacle(state, uses_lengths: false) is none
   claim succeeds and result
 
   var fresh = Machine {}

@@ -69,10 +69,11 @@ fn find_starts(job: Job, settings: Settings) -> List<Start> {
     is_raised(job.machine_at(result[i].place), settings.clearance)
   }
 
+  uses_lengths = job.uses_tool_lengths()
   var starts: List<Start> = [Start { place: 0, opening: "" }]
   for place in 1..job.lines.size {
     state = job.machine_at(place)
-    if settings.clearance.allows_cut(state) {
+    if settings.clearance.allows_cut(state, uses_lengths) {
       lines = opening_lines(state, settings.spin_up)
       starts.push(Start { place, opening: lines.join(job.newline) + job.newline })
     }
@@ -162,7 +163,7 @@ pub data TooLarge {
   near_miss: NearMiss?,
 }
 
-// A line after which the tool is clear, but something else prevents a cut.
+// A line after which Z is high enough, but something else prevents a cut.
 pub data NearMiss { line: Int, obstacle: Obstacle }
 
 pub TooLarge is Shown {
@@ -170,7 +171,7 @@ pub TooLarge is Shown {
     var message = "lines {@first_line} to {@last_line} don't fit in a section of {@settings.memory}"
       + " bytes, and have no place to cut at or above {@settings.clearance}."
     if @near_miss is some(miss) {
-      message += " The tool is clear after line {miss.line}, but {miss.obstacle.message}."
+      message += " Z is high enough after line {miss.line}, but {miss.obstacle.message}."
     }
 
     "{message} The job needs a memory of at least {@least_memory} bytes."
@@ -194,8 +195,9 @@ fn fits(job: Job, starts: [Start], memory: Size) -> Bool {
 }
 
 fn near_miss(job: Job, stuck: Stuck, clearance: Clearance) -> NearMiss? {
+  uses_lengths = job.uses_tool_lengths()
   for line in job.lines[stuck.from..stuck.to - 1] {
-    if clearance.is_met_by(line.after) and obstacle(line.after) is some(found) {
+    if clearance.is_met_by(line.after) and obstacle(line.after, uses_lengths) is some(found) {
       return NearMiss { line: line.number, obstacle: found }
     }
   }

@@ -52,7 +52,13 @@ test "a refusal names the lines that don't fit, and the least memory that would 
 
 test "a refusal says why a clear place wasn't used" {
   expect refusal("G21 G90 G0 Z9\nZ10\nZ11\nM30", 30)
-    .contains("The tool is clear after line 1, but X or Y isn't known.")
+    .contains("Z is high enough after line 1, but X or Y isn't known.")
+}
+
+test "a job that uses tool lengths isn't cut before the first one is in effect" {
+  source = "G21 G90 G0 X0 Y0 Z200 ({"a".repeat(40)})\nG43 H1 Z0 ({"b".repeat(40)})\nM30"
+  expect refusal(source, 99).contains("after line 1, but G43 isn't in effect")
+  expect refusal(source.replace("G43 H1 ", ""), 99) == "accepted"
 }
 
 test "an earlier cut is chosen if only its shorter opening leaves room" {
@@ -88,6 +94,7 @@ test "a model mill makes the same moves from the sections as from the job" (
     expect section.bytes.size <= settings.memory
     if index > 0 {
       expect in_pieces.at[2] - in_pieces.origin - in_pieces.length >= 5000
+      expect in_pieces.length != 0  // Without it, that isn't the height of the tool's tip.
       in_pieces.disturb()
     }
 
