@@ -9,6 +9,8 @@ const cut_in_two = "job.nc --out out --memory 200 --clearance 5mm"
 const feed_warning = "line 11: a sideways feed is at or above the clearance height."
   + " If it cuts metal, that height is too low.\n"
 
+const bracket: [u8] = embed "../examples/bracket.nc"
+
 fn with_tool(scene: fn()) {
   scenarios.run(main, autostart: false, files: [("job.nc", two_slots)], scene)
 }
@@ -29,6 +31,17 @@ test "writes numbered sections and a sheet" with scenarios {
     expect read_file("out/section-003.nc") is none
     expect read_file("out/sheet.txt") is some(review) and review.contains("Job        job.nc\n")
     expect read_file("out/sheet.txt") is some(warned) and warned.contains("[ ] {feed_warning}")
+  })
+}
+
+test "a job with two tools is cut between them, and the sheet lists both" with scenarios {
+  with_tool(() => {
+    write_file("job.nc", bracket)
+    expect run_command("job.nc -o out -m 400 -c 10mm")
+      == CommandResult { stdout: "Wrote 2 sections. Review sheet.txt before you run any.\n" }
+    expect read_file("out/section-002.nc") is some(second)
+      and second.contains("T1 M6\nG0 G43 H1 Z15.\nS5000\nX-3. Y5.\nT2\nF400.\nG28 G91 Z0.\n")
+    expect read_file("out/sheet.txt") is some(review) and review.contains("Tools       T1, T2\n")
   })
 }
 

@@ -76,7 +76,7 @@ fn details(job: Job, section: Section, memory: Size) -> Text {
   var rows: List<List<Text>> = [
     ["Job lines", "{lines[0].number} to {lines[lines.size - 1].number}"],
     ["Size", "{section.bytes.size} of {memory} bytes"],
-    ["Tools", tools_used(lines)],
+    ["Tools", tools_needed(job, section)],
     ["Starts at", position_text(job.machine_at(section.from).position)],
     ["Lowest Z", lowest_z(lines).map(z => "Z{z}") else "not known"],
     ["Ends at", position_text(job.machine_at(section.to).position)],
@@ -91,10 +91,11 @@ fn details(job: Job, section: Section, memory: Size) -> Text {
   indented_table(rows)
 }
 
-fn tools_used(lines: [Line]) -> Text {
+// Includes the tool that the opening loads, even if the section changes it before cutting.
+fn tools_needed(job: Job, section: Section) -> Text {
   var tools = Set<u32>()
-  for line in lines {
-    if line.is_move and line.after.tool is some(tool) { tools.add(tool) }
+  for place in section.from..=section.to {
+    if job.machine_at(place).tool is some(tool) { tools.add(tool) }
   }
 
   if tools.is_empty() { "none named" } else { tools.map(tool => "T{tool}").join(", ") }
