@@ -4,8 +4,8 @@
 SPEC.md names no controller, so these are guesses for the owner to confirm.
 
 - **Is the subset the right one?** It's the common core of Fanuc-style milling code. Canned cycles, cutter compensation and subprograms count as unknown commands.
-- **Does the controller read `X10` as 10 units?** Some old ones read it as 10 of their smallest steps. We compare it with the clearance height as 10 units, and restate it as it was written.
-- **Is `T1 M6` harmless when tool 1 is already in the spindle?** Each opening restates the tool that way, with no trip home first.
+- **Does the controller read `X10` as 10 units?** Some old ones read it as 10 of their smallest steps. We compare it with the clearance height as 10 units, restate it as it was written, and give a warning.
+- **Is `T1 M6` harmless when tool 1 is already in the spindle?** Each opening restates the tool that way, with no trip home first. The sheet asks the machinist to confirm it.
 - **Is memory counted in bytes of the file?** We count every byte of a section, including comments and line ends.
 
 ## Rules that must always hold
@@ -15,3 +15,19 @@ SPEC.md names no controller, so these are guesses for the owner to confirm.
 4. A section needs nothing left over from the one before: it restates every setting that the job had made, and it ends by stopping the machine.
 5. A command that the program doesn't know blocks the conversion.
 6. I get all of a job's sections or none, and never a mix with those of another run.
+
+## Other rules
+- A job is refused if it moves before stating its units, G90 or G91, and a motion code, or if it cuts with no feed rate. G28 needs none of those.
+- A job is refused if it changes units, has M6 with no new T, or has commands after M2, M30 or a closing `%`.
+- A line is refused if two of its words contradict each other, or if it has commands both before and after a semicolon.
+- A number may have 9 digits on each side of its point, and is never rounded. An arc's geometry isn't checked.
+- A cut needs X, Y and Z to be known. M6 and a new work offset lose all three, G28 loses those that it names, and a new G43 or G49 loses Z. Only an absolute move finds an axis again.
+- There's no cut while G2 or G3 is in effect.
+- After M0, M1 or M6 with the spindle running, there's no cut until M3, M4 or M5. The coolant is taken to stay as it was.
+- In a job that uses G43, there's no cut unless it's in effect, and has been stated since the last M6 or G28.
+- The clearance height is the same under every work offset.
+- An opening goes to its Z first, and then to its X and Y.
+- Each section has the job's own `%` marks and O number, if any, and a comment with its section number.
+- Blank lines, spaces around a line and comments after the end are dropped. If any line ends in CR LF, every line written does.
+- A job with no M2 or M30 is given the closing stops, and a warning.
+- There's also a warning for a sideways feed at or above the clearance height, and for an incremental move finer than 0.001mm or 0.0001in. Warnings go on the sheet and to standard error, and don't change the exit code.
