@@ -129,9 +129,7 @@ fn pack(job: Job, starts: [Start], memory: Size) -> List<Section> {
 fn framed(top: [u8], lines: [u8], closing: [u8]) -> List<u8> {
   claim result.size == top.size + lines.size + closing.size and result.contains(lines)
 
-  bytes = top + lines + closing
-  prove bytes[top.size..top.size + lines.size] == lines
-  bytes
+  top + lines + closing
 }
 
 // Of the starts whose offset is within the limit, picks the one whose own section can reach
