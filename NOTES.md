@@ -19,7 +19,7 @@ SPEC.md names no controller, so these are guesses for the owner to confirm.
 ## Other rules
 - A job is refused if it moves before stating its units, G90 or G91, and a motion code, or if it cuts with no feed rate. G28 needs none of those.
 - A job is refused if it changes units, has M6 with no new T, or has commands after M2, M30 or a closing `%`.
-- A line is refused if two of its words contradict each other, or if it has commands both before and after a semicolon.
+- A line is refused if two of its words contradict each other, or if it has commands both before and after a semicolon. What follows any of its semicolons counts as commands if it reads as words, up to the next one. A line with no command before its first semicolon is a comment.
 - A number may have 9 digits on each side of its point, and is never rounded. An arc's geometry isn't checked.
 - A cut needs X, Y and Z to be known. M6 and a new work offset lose all three, G28 loses those that it names, and a new G43 or G49 loses Z. Only an absolute move finds an axis again.
 - There's no cut while G2 or G3 is in effect.

@@ -44,9 +44,18 @@ pub fn split(line: [u8]) -> List<Word> {
   words
 }
 
-// A semicolon begins a comment on some controllers, and ends a block on others.
+// A semicolon begins a comment on some controllers, and ends a block on others. Those would run
+// what follows a later semicolon too.
 fn looks_like_commands(comment: [u8]) -> Bool {
-  (words, _) = split_to_semicolon(comment) catch _ { return false }
+  for at in 0..comment.size {
+    if (at == 0 or comment[at - 1] == ';') and begins_with_block(comment[at..]) { return true }
+  }
+
+  false
+}
+
+fn begins_with_block(text: [u8]) -> Bool {
+  (words, _) = split_to_semicolon(text) catch _ { return false }
   not words.is_empty()
 }
 

@@ -25,3 +25,9 @@ test "anything else is refused" {
   expect split("G0 (lift") fails :unclosed_comment
   expect split("G0 X1; G1 Z-5;") fails :commands_after_semicolon
 }
+
+test "commands can't hide behind a second semicolon" {
+  between = each("", " ", " (plunge)", " (a; b)", " now plunge")
+  expect split("G0 Z5;{between}; G1 Z-5") fails :commands_after_semicolon
+  expect spelled("G0 Z5;{between}; and rest;") == "G0 Z5"
+}
