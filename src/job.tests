@@ -1,3 +1,5 @@
+import ./model { Habits, Mill, Setup, Step, job_of }
+
 fn refusal(source: Str) -> Text {
   _ = Job.read(source) catch e { return "{e}" }
   "accepted"
@@ -37,4 +39,26 @@ test "a second program is refused, and not dropped" {
     == "line 3: a command comes after the end of the program"
   expect refusal(each("G21\nO2", "O1\nO2", "%\nO1 G21"))
     == "line 2: an O number has to be alone on its line, before every other command"
+}
+
+test "wherever an axis is known, the model mill is there" (
+  setup: Setup,
+  steps: List<Step>,
+  habits: Habits,
+) {
+  source = job_of(setup, steps + steps)
+  job = Job.read(source)
+  var mill = Mill { habits }
+  for index, line in source.lines() {
+    mill.run(line)
+    state = job.lines[index].after
+
+    // Z depends on the tool length, so it isn't relied on while that's in doubt.
+    z = if state.is_length_in_doubt { none } else { state.position.z }
+    for axis, tracked in [state.position.x, state.position.y, z] {
+      if tracked is some(at) {
+        expect (at.value * mill.unit()).units == mill.tip()[axis] * 1_000_000_000
+      }
+    }
+  }
 }

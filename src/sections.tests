@@ -1,6 +1,6 @@
 import ./audit
 import ./helpers { two_slots }
-import ./model { Habits, Mill, Step, job_of }
+import ./model { Arc, Habits, Mill, Setting, Setup, Step, job_of }
 
 fn settings_with(memory: Size) -> Settings {
   Settings { memory, clearance: Clearance { height: 5, units: :millimeters } }
@@ -72,40 +72,99 @@ test "file names sort in running order" {
   expect file_name(8, 1000) == "section-0009.nc" and file_name(999, 1000) == "section-1000.nc"
 }
 
-// A memory near the least that will do, which makes for many cuts.
-fn tight_settings(job: Job, spare: u8) -> Settings {
-  settings_with(least_memory(job, find_starts(job, settings_with(0))) + spare / 4)
+// The steps are repeated, so that each meets the state that the later ones leave.
+fn repeated_job(setup: Setup, steps: [Step]) -> Text { job_of(setup, steps + steps + steps) }
+
+// The clearance is Z5 in the job's units, and the memory is near the least that will do, which
+// makes for many cuts.
+fn tight_settings(job: Job, setup: Setup, spare: u8, waits: Bool) -> Settings {
+  settings = Settings {
+    memory: 0,
+    clearance: Clearance { height: if setup.is_in_inches { 127 } else { 5 }, units: :millimeters },
+    spin_up: if waits { Number.parse("2.") } else { none },
+  }
+
+  Settings { ..settings, memory: least_memory(job, find_starts(job, settings)) + spare / 4 }
 }
 
-test "a model mill makes the same moves from the sections as from the job" (
-  steps: List<Step>,
-  habits: Habits,
-  spare: u8,
-) {
-  source = job_of(steps)
-  job = Job.read(source)
-  settings = tight_settings(job, spare)
-  sections = cut(job, settings)
-  expect audit.passes(job, sections, settings.clearance)
-
+fn expect_same_moves(source: Str, sections: [Section], habits: Habits, waits: Bool) {
   var whole = Mill { habits }, in_pieces = Mill { habits }
   whole.run(source)
+
+  var spin_ups = List<Text>()
   for index, section in sections {
-    expect section.bytes.size <= settings.memory
     if index > 0 {
-      expect in_pieces.at[2] - in_pieces.origin - in_pieces.length >= 5000
-      expect in_pieces.length != 0  // Without it, that isn't the height of the tool's tip.
+      expect in_pieces.tip()[2] >= 5 * in_pieces.unit()
+
+      // Without a length, that isn't the height of the tool's tip.
+      expect in_pieces.length() != 0 or not whole.has_used_lengths
       in_pieces.disturb()
     }
 
-    in_pieces.run(section.bytes.utf8_lossy())
-    expect in_pieces.spindle == "M5" and in_pieces.coolant.is_empty()
+    // A spindle that a closing has to stop is one that the next opening has to start.
+    text = section.bytes.utf8_lossy()
+    lines = text.trim_suffix("M5\nM9\nM30\n")
+    in_pieces.run(lines)
+    if in_pieces.spindle != "M5" {
+      spin_ups.push(in_pieces.spindle)
+      if waits { spin_ups.push("P2.") }
+    }
+
+    in_pieces.run(text[lines.size..])
+    expect in_pieces.has_ended and in_pieces.spindle == "M5" and in_pieces.coolant.is_empty()
   }
 
+  expect in_pieces.spin_ups == spin_ups
   expect in_pieces.moves.filter(move => move.label is not none) == whole.moves
   for added in in_pieces.moves.filter(move => move.label is none) {
-    expect added.motion == "G0" and added.tip_height >= 5000
+    expect added.modes.get(:motion) == "G0" and added.tip_height >= 5 * whole.unit()
     expect added.from[2] == added.to[2] or added.from[..2] == added.to[..2]
+  }
+}
+
+test "a model mill makes the same moves from the sections as from the job" (
+  setup: Setup,
+  steps: List<Step>,
+  habits: Habits,
+  spare: u8,
+  waits: Bool,
+) {
+  source = repeated_job(setup, steps)
+  job = Job.read(source)
+  settings = tight_settings(job, setup, spare, waits)
+  sections = cut(job, settings)
+  expect audit.passes(job, sections, settings.clearance)
+  expect sections.all(section => section.bytes.size <= settings.memory)
+  expect_same_moves(source, sections, habits, waits)
+}
+
+fn every_kind_of_step() -> List<Step> {
+  var steps: List<Step> = [:feed(2), :speed(2), :length(2), :choose_tool(2), :change_tool(2)]
+  for setting in Setting.all { steps.push(:set(setting)) }
+  for shape in Arc.all { steps += [:arc(true, shape), :arc(false, shape)] }
+  steps
+}
+
+// Generated jobs only reach a given command by chance, and a cut just after it by more chance.
+test "the model mill agrees after each command, at every place that allows a cut" {
+  setup = Setup { is_in_inches: each(false, true), is_bare: each(false, true) }
+  is_strict = each(false, true)
+  habits = Habits { pauses_stop_spindle: is_strict, home_cancels_length: is_strict }
+  for step in every_kind_of_step() {
+    // With a long comment at each end, the job needs whichever cut it's offered.
+    padding = "({"a".repeat(400)})\n"
+    lines = job_of(setup, [step, :travel(1, 2), :rise(false, 3), :restart, :cut(1, -1)])
+    source = padding + lines.replace("\nM", "\n{padding}M")
+    job = Job.read(source)
+    settings = tight_settings(job, setup, spare: 0, waits: is_strict)
+    starts = find_starts(job, settings)
+    expect starts.size > 1
+    for start in starts[1..] {
+      sections = pack(job, [starts[0], start], source.size)
+      expect sections.size == 2
+      expect_same_moves(source, sections, habits, waits: is_strict)
+      expect audit.passes(job, sections, settings.clearance)
+    }
   }
 }
 
@@ -135,9 +194,14 @@ fn fewest_sections(job: Job, starts: [Start], memory: Size) -> Int? {
   none
 }
 
-test "no other choice of cuts needs fewer sections or less memory" (steps: List<Step>, spare: u8) {
-  job = Job.read(job_of(steps))
-  settings = tight_settings(job, spare)
+test "no other choice of cuts needs fewer sections or less memory" (
+  setup: Setup,
+  steps: List<Step>,
+  spare: u8,
+  waits: Bool,
+) {
+  job = Job.read(repeated_job(setup, steps))
+  settings = tight_settings(job, setup, spare, waits)
   starts = find_starts(job, settings)
   expect fewest_sections(job, starts, settings.memory) == cut(job, settings).size
   expect fewest_sections(job, starts, least_memory(job, starts) - 1) is none
