@@ -24,7 +24,7 @@ SPEC.md names no controller, so these are guesses for the owner to confirm.
 - A cut needs X, Y and Z to be known. M6 and a new work offset lose all three, G28 loses those that it names, and a new G43 or G49 loses Z. Only an absolute move finds an axis again.
 - There's no cut while G2 or G3 is in effect.
 - After M0, M1 or M6 with the spindle running, there's no cut until M3, M4 or M5. The coolant is taken to stay as it was.
-- In a job that uses G43, there's no cut unless it's in effect, and has been stated since the last M6 or G28.
+- In a job that uses G43, there's no cut unless it's in effect, and has been stated since the last M6 or G28. `G43 H0` counts as G49.
 - The clearance height is the same under every work offset.
 - An opening goes to its Z first, and then to its X and Y.
 - Each section has the job's own `%` marks and O number, if any, and a comment with its section number.

@@ -28,7 +28,8 @@ pub data Machine {
   has_ended: Bool = false,
 }
 
-pub fn Machine.has_tool_length(self) -> Bool { @tool_length is some(:offset(_)) }
+// H0 is always a length of zero, so G43 H0 is another way to write G49.
+pub fn Machine.has_tool_length(self) -> Bool { @tool_length is some(:offset(h)) and h != 0 }
 
 // True of a fresh machine, and so of every state that a job reaches.
 pub fn Machine.is_coherent(self) -> Bool {

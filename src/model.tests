@@ -201,6 +201,7 @@ pub table Setting | words: Str {
   fifth_offset    | "G58"
   sixth_offset    | "G59"
   no_length       | "G49"
+  zero_length     | "G43 H0"
   forward         | "M3"
   backward        | "M4"
   stop_spindle    | "M5"
