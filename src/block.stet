@@ -111,7 +111,7 @@ type Draft {
 }
 
 // The subset, as README.md lists it.
-spec fn is_known(word: Word) -> Bool {
+pub spec fn is_known(word: Word) -> Bool {
   match word.letter {
     'G' => word.number.whole()
       is some(0..=4 | 17 | 20 | 21 | 28 | 40 | 43 | 49 | 54..=59 | 80 | 90 | 91 | 94)
@@ -120,14 +120,123 @@ spec fn is_known(word: Word) -> Bool {
   }
 }
 
+// The block asks for what the word means. A word outside the subset has no meaning.
+spec fn Block.obeys(self, word: Word) -> Bool {
+  match (word.letter, word.number.whole()) {
+    ('G', some(0)) => @motion == :rapid
+    ('G', some(1)) => @motion == :straight
+    ('G', some(2)) => @motion == :clockwise
+    ('G', some(3)) => @motion == :anticlockwise
+    ('G', some(4)) => @dwell is not none
+    ('G', some(17)) => @basics.xy_plane
+    ('G', some(20)) => @units == :inches
+    ('G', some(21)) => @units == :millimeters
+    ('G', some(28)) => @goes_home
+    ('G', some(40)) => @basics.no_compensation
+    ('G', some(43)) => @tool_length is some(:offset(_))
+    ('G', some(49)) => @tool_length == :canceled
+    ('G', some(54..=59)) => @work_offset is some(code) and word.number.whole() == code
+    ('G', some(80)) => @basics.no_cycle
+    ('G', some(90)) => @distance == :absolute
+    ('G', some(91)) => @distance == :incremental
+    ('G', some(94)) => @basics.feed_per_minute
+    ('M', some(0 | 1)) => @stop == :pause
+    ('M', some(2 | 30)) => @stop == :end
+    ('M', some(3)) => @spin == :forward
+    ('M', some(4)) => @spin == :backward
+    ('M', some(5)) => @spin == :stopped
+    ('M', some(6)) => @changes_tool
+    ('M', some(7)) => @coolant == :mist
+    ('M', some(8)) => @coolant == :flood
+    ('M', some(9)) => @coolant == :off
+    ('X', _) => @axes.x == word.number
+    ('Y', _) => @axes.y == word.number
+    ('Z', _) => @axes.z == word.number
+    ('I' | 'J' | 'R', _) => @describes_arc
+    ('F', _) => @feed == word.number
+    ('S', _) => @speed == word.number
+    ('P', _) => @dwell == word.number
+    ('T', some(tool)) => @tool == tool
+    ('H', some(h)) => @tool_length == :offset(h)
+    ('N', some(_)) => true
+    else => false
+  }
+}
+
+spec fn has_letter(words: [Word], letter: u8) -> Bool {
+  any word in words { word.letter == letter }
+}
+
+spec fn has_code(words: [Word], letter: u8, lowest: Int, highest: Int) -> Bool {
+  any word in words {
+    word.letter == letter and word.number.whole() is some(code) and lowest <= code <= highest
+  }
+}
+
+// The block asks for nothing that none of the words is about.
+spec fn Block.adds_nothing_to(self, words: [Word]) -> Bool {
+  (@motion is none or has_code(words, 'G', 0, 3))
+    and (not @basics.xy_plane or has_code(words, 'G', 17, 17))
+    and (@units is none or has_code(words, 'G', 20, 21))
+    and (not @goes_home or has_code(words, 'G', 28, 28))
+    and (not @basics.no_compensation or has_code(words, 'G', 40, 40))
+    and (@tool_length is none or has_letter(words, 'H') or has_code(words, 'G', 49, 49))
+    and (@work_offset is none or has_code(words, 'G', 54, 59))
+    and (not @basics.no_cycle or has_code(words, 'G', 80, 80))
+    and (@distance is none or has_code(words, 'G', 90, 91))
+    and (not @basics.feed_per_minute or has_code(words, 'G', 94, 94))
+    and (@stop is none or has_code(words, 'M', 0, 2) or has_code(words, 'M', 30, 30))
+    and (@spin is none or has_code(words, 'M', 3, 5))
+    and (not @changes_tool or has_code(words, 'M', 6, 6))
+    and (@coolant is none or has_code(words, 'M', 7, 9))
+    and (@axes.x is none or has_letter(words, 'X'))
+    and (@axes.y is none or has_letter(words, 'Y'))
+    and (@axes.z is none or has_letter(words, 'Z'))
+    and (not @describes_arc
+      or has_letter(words, 'I')
+      or has_letter(words, 'J')
+      or has_letter(words, 'R'))
+    and (@feed is none or has_letter(words, 'F'))
+    and (@speed is none or has_letter(words, 'S'))
+    and (@dwell is none or has_letter(words, 'P'))
+    and (@tool is none or has_letter(words, 'T'))
+}
+
+// The block asks for all that the words mean, and no more.
+pub spec fn Block.is_meant_by(self, words: [Word]) -> Bool {
+  opaque
+  @adds_nothing_to(words) and every word in words { @obeys(word) }
+}
+
 pub fn Block.of(words: [Word]) -> Block {
   claim if succeeds {
     every word in words { is_known(word) }
   }
 
+  claim if succeeds { result.is_meant_by(words) }
+  claim if fails Invalid.unknown(word) { not is_known(word) }
+
   var draft = Draft {}
-  for word in words { draft.add(word) }
+  for at, word in words {
+    invariant every done in words[..at] { draft.has_noted(done) }
+    invariant draft.block.adds_nothing_to(words[..at])
+    invariant draft.h is none or has_letter(words[..at], 'H')
+    invariant not draft.has_g43 or draft.block.tool_length is none
+
+    draft.add(word)
+  }
+
   draft.finish()
+}
+
+// G4, G43 and H only reach the block when it's finished.
+spec fn Draft.has_noted(self, word: Word) -> Bool {
+  match (word.letter, word.number.whole()) {
+    ('G', some(4)) => @has_g4
+    ('G', some(43)) => @has_g43
+    ('H', some(h)) => @h == h
+    else => @block.obeys(word)
+  }
 }
 
 fn Draft.add(edit self, word: Word) {

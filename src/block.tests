@@ -40,3 +40,21 @@ test "values are checked as they come in" {
   expect block_of(each("F-1", "S-1", "G4 P-1")) fails Invalid.negative(_)
   expect block_of(each("T1.5", "T-1", "G43 H0.5", "N1.5")) fails Invalid.not_whole(_)
 }
+
+fn is_accepted(line: Str) -> Bool {
+  _ = block_of(line) catch _ { return false }
+  true
+}
+
+// A code is tried alone, and with each word that one might need.
+fn accepted_codes(letter: Str) -> List<Int> {
+  List
+    .filled_by(300, code => code)
+    .filter(code => ["", "P1", "H1", "Z0"].any(other => is_accepted("{letter}{code} {other}")))
+}
+
+test "exactly the codes that the README lists are accepted" {
+  expect accepted_codes("G")
+    == [0, 1, 2, 3, 4, 17, 20, 21, 28, 40, 43, 49, 54, 55, 56, 57, 58, 59, 80, 90, 91, 94]
+  expect accepted_codes("M") == [0, 1, 2, 3, 4, 5, 6, 7, 8, 9, 30]
+}

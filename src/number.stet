@@ -37,6 +37,7 @@ pub fn Number.plus(self, step: Number) -> Number? {
 // Returns none for a fraction or a negative number, which can't name a code or a tool.
 pub fn Number.whole(self) -> u32? {
   claim if result is some(code) { @value.units == code * 1_000_000_000 }
+  claim if result is none { @value.units < 0 or @value.units % 1_000_000_000 != 0 }
 
   if @value % 1 != 0 { return none }
   u32.of(@value.to_int(:down))
