@@ -33,7 +33,10 @@ pub fn Machine.has_tool_length(self) -> Bool { @tool_length is some(:offset(h)) 
 
 // True of a fresh machine, and so of every state that a job reaches.
 pub fn Machine.is_coherent(self) -> Bool {
-  @position.is_empty() or (@units is not none and @distance is not none and @motion is not none)
+  can_move = @units is not none and @distance is not none and @motion is not none
+  (@position.is_empty() or can_move)
+    and (not @is_spin_in_doubt or @spin != :stopped)
+    and (not @is_length_in_doubt or @has_tool_length())
 }
 
 // Why a block can't be followed, given the ones before it.
@@ -49,10 +52,80 @@ pub table Untrackable | message: Str {
   too_far             | "the position has more than 9 digits before its point"
 }
 
+// The state is the one that the block leaves a machine in.
+pub spec fn Machine.follows(self, before: Machine, block: Block) -> Bool {
+  opaque
+  @settings_follow(before, block)
+    and @doubts_follow(before, block)
+    and @position_follows(before, block)
+}
+
+// A setting is what the block states, or else what it was.
+spec fn Machine.settings_follow(self, before: Machine, block: Block) -> Bool {
+  ends = block.stop == :end
+  is_dry = ends or block.coolant == :off
+  chosen = block.tool else before.next_tool
+  @basics.xy_plane == (block.basics.xy_plane or before.basics.xy_plane)
+    and @basics.no_compensation == (block.basics.no_compensation or before.basics.no_compensation)
+    and @basics.no_cycle == (block.basics.no_cycle or before.basics.no_cycle)
+    and @basics.feed_per_minute == (block.basics.feed_per_minute or before.basics.feed_per_minute)
+    and @units == (block.units else before.units)
+    and (before.units is none or @units == before.units)
+    and @distance == (block.distance else before.distance)
+    and @work_offset == (block.work_offset else before.work_offset)
+    and @tool_length == (block.tool_length else before.tool_length)
+    and @motion == (block.motion else before.motion)
+    and @feed == (block.feed else before.feed)
+    and @speed == (block.speed else before.speed)
+    and @tool == (if block.changes_tool { chosen } else { before.tool })
+    and @next_tool == (if block.changes_tool { none } else { chosen })
+    and @spin == (if ends { Spin.stopped } else { block.spin else before.spin })
+    and @mist == (not is_dry and (before.mist or block.coolant == :mist))
+    and @flood == (not is_dry and (before.flood or block.coolant == :flood))
+    and @has_ended == (before.has_ended or ends)
+}
+
+spec fn Machine.doubts_follow(self, before: Machine, block: Block) -> Bool {
+  may_have_stopped =
+    block.stop == :pause or (block.spin is none and (block.changes_tool or before.is_spin_in_doubt))
+  may_have_canceled = block.goes_home
+    or (block.tool_length is none and (block.changes_tool or before.is_length_in_doubt))
+  @is_spin_in_doubt == (@spin != :stopped and may_have_stopped)
+    and @is_length_in_doubt == (@has_tool_length() and may_have_canceled)
+}
+
+spec fn Machine.position_follows(self, before: Machine, block: Block) -> Bool {
+  has_same_length = @tool_length == before.tool_length
+    and not (before.is_length_in_doubt and block.tool_length is not none)
+  from = if @work_offset == before.work_offset { before.position } else { Axes {} }
+  @axis_follows(@position.x, from.x, block.axes.x, block)
+    and @axis_follows(@position.y, from.y, block.axes.y, block)
+    and @axis_follows(@position.z, if has_same_length { from.z } else { none }, block.axes.z, block)
+}
+
+// `word` is what the block gives for this axis.
+spec fn Machine.axis_follows(
+  self,
+  to: Number?,
+  from: Number?,
+  word: Number?,
+  block: Block,
+) -> Bool {
+  if block.changes_tool { return to is none }
+  given = word else return to == from
+  if block.goes_home { return to is none }
+  if @distance == :absolute { return to == given }
+  start = from else return to is none
+  @distance == :incremental
+    and to is some(end)
+    and end.value.units == start.value.units + given.value.units
+    and end.has_point == (start.has_point or given.has_point)
+}
+
 // Carries out a block's words in the order that a controller does, whatever their order on the
 // line.
 pub fn Machine.after(self, block: Block) -> Machine {
-  claim if succeeds and @is_coherent() { result.is_coherent() }
+  claim if succeeds and @is_coherent() { result.is_coherent() and result.follows(self, block) }
 
   // A height is never carried over a tool change, a trip home or a new work offset.
   claim if succeeds and result.position.z is some(z) {
