@@ -30,8 +30,32 @@ pub Unreadable is Shown {
 const blanks = ascii_set(" \t")
 const number_characters = ascii_set("+-.0123456789")
 
+// The words of a line from `at` on. It's none if, before any semicolon, there's anything but words,
+// blanks and comments.
+pub spec fn words_from(line: [u8], at: Int) -> [Word]? {
+  decreases line.size - at
+
+  byte = line.get(at) else return []
+  match byte {
+    ';' => []
+    ' ' | '\t' => words_from(line, at + 1)
+    '(' => words_from(line, at + 1 + try line[at..].find(')'))
+    'A'..='Z' | 'a'..='z' => {
+      start = line.skip(at + 1, blanks)
+      end = line.skip(start, number_characters)
+      word = Word { letter: byte.upper_ascii(), number: try number_in(line[start..end]) }
+      [word] + try words_from(line, end)
+    }
+    else => none
+  }
+}
+
+fn number_in(digits: [u8]) -> Number? { Number.parse(digits.utf8_lossy()) }
+
 // Takes bytes and not text, since comments from old editors often aren't UTF-8.
 pub fn split(line: [u8]) -> List<Word> {
+  claim if succeeds { words_from(line, 0) == result }
+
   if line.first_where(byte => byte < ' ' and byte != '\t') is some(control) {
     fail Unreadable.stray(control)
   }
@@ -61,23 +85,31 @@ fn begins_with_block(text: [u8]) -> Bool {
 
 // Returns the words before the first semicolon that's outside parentheses, and what follows it.
 fn split_to_semicolon(line: [u8]) -> (List<Word>, [u8]) {
-  var words = List<Word>(), at = line.skip(0, blanks)
+  claim if succeeds { words_from(line, 0) == result.0 }
+  claim if fails { words_from(line, 0) is none }
+
+  var words = List<Word>(), at = 0
   while at < line.size {
+    invariant match words_from(line, at) {
+      some(rest) => words_from(line, 0) == words + rest
+      none => words_from(line, 0) is none
+    }
+
     byte = line[at]
     if byte == ';' { return (words, line[at + 1..]) }
-    if byte == '(' {
+    if blanks.has(byte) {
+      at += 1
+    } else if byte == '(' {
       at += 1 + (line[at..].find(')') else fail Unreadable.unclosed_comment)
     } else if byte.is_letter() {
       letter = byte.upper_ascii()
       start = line.skip(at + 1, blanks)
       at = line.skip(start, number_characters)
-      number = Number.parse(line[start..at].utf8_lossy()) else fail Unreadable.bad_number(letter)
+      number = number_in(line[start..at]) else fail Unreadable.bad_number(letter)
       words.push(Word { letter, number })
     } else {
       fail Unreadable.stray(byte)
     }
-
-    at = line.skip(at, blanks)
   }
 
   (words, line[at..])

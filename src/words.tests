@@ -31,3 +31,19 @@ test "commands can't hide behind a second semicolon" {
   expect split("G0 Z5;{between}; G1 Z-5") fails :commands_after_semicolon
   expect spelled("G0 Z5;{between}; and rest;") == "G0 Z5"
 }
+
+type Letter = u8 where 'A' <= it <= 'Z'
+
+table Gap | text: Str {
+  packed  | ""
+  space   | " "
+  tab     | "\t"
+  comment | "(Z-5; %)"
+}
+
+test "words read back however they're spaced" (pieces: List<(Letter, Gap, Int)>, is_lower: Bool) {
+  words = pieces.map(((letter, _, n)) => "{Char(letter)}{n % 1_000_000_000}")
+  var line = ""
+  for index, word in words { line += "{pieces[index].1.text}{word}" }
+  expect spelled(if is_lower { line.lower_ascii() } else { line }) == words.join(" ")
+}
