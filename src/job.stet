@@ -1,7 +1,7 @@
 // A whole program, read line by line, with the machine's state after each line.
 import ./block { Axes, Block, Invalid }
 import ./machine { Machine, Untrackable }
-import ./words { Unreadable }
+import ./words { Unreadable, words_from }
 
 pub data Line {
   number: Int,  // in the original file
@@ -9,6 +9,8 @@ pub data Line {
   axes: Axes,   // as they were written
   is_move: Bool,
   after: Machine,
+  text: ProofOnly<List<u8>>,
+  block: ProofOnly<Block>,
 }
 
 pub type Job {
@@ -22,6 +24,26 @@ pub type Job {
   pub readonly body: List<u8> = [],
   pub readonly lines: List<Line> = [],
 }
+  claim @newline == "\n" or @newline == "\r\n"
+
+  // The body is the lines, end to end.
+  claim @body.size == start_of(@lines, @lines.size)
+  claim every i, line in @lines {
+    start_of(@lines, i) <= line.end <= @body.size
+      and @body[start_of(@lines, i)..line.end] == line.text + @newline
+  }
+
+  // Each state follows from the one before it, by what the line's words mean.
+  claim every i, line in @lines {
+    words_from(line.text, 0) is some(line_words)
+      and line.block.is_meant_by(line_words)
+      and line.after.follows(if i == 0 { Machine {} } else { @lines[i - 1].after }, line.block)
+      and line.after.is_coherent()
+      and line.axes == line.block.axes
+      and line.is_move == line.block.is_move()
+  }
+
+spec fn start_of(lines: [Line], index: Int) -> Int { lines.get(index - 1)?.end else 0 }
 
 // The place just before one of the job's lines is named by that line's index, so 0 is the start of
 // the job, and lines.size is its end.
@@ -115,10 +137,20 @@ fn Reader.add(edit self, number: Int, line: [u8]) {
 }
 
 fn Job.push(edit self, number: Int, line: [u8], block: Block) {
+  proved require words_from(line, 0) is some(line_words) and block.is_meant_by(line_words)
+
   after = @machine_at(@lines.size).after(block)
   @body.extend(line)
   @body.extend(@newline)
-  @lines.push(Line { number, end: @body.size, axes: block.axes, is_move: block.is_move(), after })
+  @lines.push(Line {
+    number,
+    end: @body.size,
+    axes: block.axes,
+    is_move: block.is_move(),
+    after,
+    text: proof_only(line),
+    block: proof_only(block),
+  })
 }
 
 fn Reader.finish(take self) -> Job {
