@@ -1,5 +1,5 @@
 // A whole program, read line by line, with the machine's state after each line.
-import ./block { Axes, Block, Invalid }
+import ./block { Axes, Block, Invalid, is_known }
 import ./machine { Machine, Untrackable }
 import ./words { Unreadable, words_from }
 
@@ -26,6 +26,10 @@ pub type Job {
 }
   claim @newline == "\n" or @newline == "\r\n"
 
+  // What surrounds a section has no command.
+  claim is_head(@head, @newline)
+  claim @tail.is_empty() or @tail == "%".bytes + @newline
+
   // The body is the lines, end to end.
   claim @body.size == start_of(@lines, @lines.size)
   claim every i, line in @lines {
@@ -42,6 +46,13 @@ pub type Job {
       and line.axes == line.block.axes
       and line.is_move == line.block.is_move()
   }
+
+spec fn is_name(line: [u8]) -> Bool { words_from(line, 0) is some([word]) and word.letter == 'O' }
+
+spec fn is_head(head: [u8], newline: [u8]) -> Bool {
+  rest = head.strip_prefix("%".bytes + newline) else head
+  rest.is_empty() or (rest.strip_suffix(newline) is some(line) and is_name(line))
+}
 
 spec fn start_of(lines: [Line], index: Int) -> Int { lines.get(index - 1)?.end else 0 }
 
@@ -87,13 +98,64 @@ type Reader {
   has_opening_mark: Bool = false,
   has_closing_mark: Bool = false,
 }
+  claim @job.head.is_empty() and @job.tail.is_empty()
+  claim if @name_line is some(line) { is_name(line) }
 
 const byte_order_mark: [u8] = [0xef, 0xbb, 0xbf]
 
+spec fn lines_in(source: [u8]) -> [[u8]] {
+  claim every line in result { line.size <= source.size }
+
+  (source.strip_prefix(byte_order_mark) else source).parts('\n')
+}
+
+// True of any line but a blank one, a comment, a mark or the program's number.
+spec fn is_command(line: [u8]) -> Bool {
+  line != "%".bytes and not is_name(line) and words_from(line, 0) is not some([])
+}
+
+spec fn is_in_subset(line: [u8]) -> Bool {
+  not is_command(line)
+    or (words_from(line, 0) is some(line_words) and every word in line_words { is_known(word) })
+}
+
+// The lines are some of the file's first `count`, in order and unchanged.
+spec fn are_drawn_from(lines: [Line], file: [[u8]], count: Int) -> Bool {
+  every i, line in lines {
+    1 <= line.number <= count <= file.size
+      and line.text == file[line.number - 1].trim()
+      and (i == 0 or lines[i - 1].number < line.number)
+  }
+}
+
+spec fn has_line(lines: [Line], number: Int) -> Bool {
+  any line in lines { line.number == number }
+}
+
 pub fn Job.read(source: [u8]) -> Job {
+  spec file = lines_in(source)
+
+  // An unknown command blocks the job, wherever in the file it is.
+  claim if succeeds {
+    every line in file { is_in_subset(line.trim()) }
+  }
+
+  // No command is dropped, added, changed or moved.
+  claim if succeeds { are_drawn_from(result.lines, file, file.size) }
+  claim if succeeds {
+    every i, line in file { not is_command(line.trim()) or has_line(result.lines, i + 1) }
+  }
+
   var reader = Reader { job: Job { newline: if source.contains("\r\n") { "\r\n" } else { "\n" } } }
   var number = 0
   for line in (source.strip_prefix(byte_order_mark) else source).split('\n') {
+    invariant 0 <= number <= file.size and _rest.remaining() == file[number..]
+    invariant every done in file[..number] { is_in_subset(done.trim()) }
+    invariant are_drawn_from(reader.job.lines, file, number)
+    invariant every i in 0..number {
+      not is_command(file[i].trim()) or has_line(reader.job.lines, i + 1)
+    }
+
     number += 1
     reader.add(number, line.trim()) catch e {
       fail BadJob.bad_line(number, match e {
@@ -109,7 +171,20 @@ pub fn Job.read(source: [u8]) -> Job {
   reader.finish()
 }
 
+spec fn has_gained(lines: [Line], before: [Line], number: Int, text: [u8]) -> Bool {
+  lines.last() is some(last)
+    and lines == before + [last]
+    and last.number == number
+    and last.text == text
+}
+
 fn Reader.add(edit self, number: Int, line: [u8]) {
+  claim if succeeds { is_in_subset(line) }
+  claim if succeeds {
+    has_gained(@job.lines, old @job.lines, number, line)
+      or (@job.lines == old @job.lines and not is_command(line))
+  }
+
   if line.is_empty() { return }
   if line == "%".bytes {
     if @has_commands or @has_opening_mark {
@@ -138,6 +213,7 @@ fn Reader.add(edit self, number: Int, line: [u8]) {
 
 fn Job.push(edit self, number: Int, line: [u8], block: Block) {
   proved require words_from(line, 0) is some(line_words) and block.is_meant_by(line_words)
+  claim if succeeds { has_gained(@lines, old @lines, number, line) }
 
   after = @machine_at(@lines.size).after(block)
   @body.extend(line)
