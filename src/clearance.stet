@@ -54,9 +54,22 @@ pub table Obstacle | message: Str {
   ended            | "the program has ended"
 }
 
+// What a cut needs besides its height, as NOTES.md lists it.
+pub spec fn can_resume(state: Machine, uses_lengths: Bool) -> Bool {
+  state.position.x is not none
+    and state.position.y is not none
+    and state.motion is not some(:clockwise | :anticlockwise)
+    and not state.is_spin_in_doubt
+    and not state.is_length_in_doubt
+    and (state.tool_length is some(:offset(1..)) or not uses_lengths)
+    and not state.has_ended
+}
+
 // `uses_lengths` is whether the job has a G43 anywhere. If so, its Z is only the height of the
 // tool's tip while one is in effect.
 pub fn obstacle(state: Machine, uses_lengths: Bool) -> Obstacle? {
+  claim (result is none) == can_resume(state, uses_lengths)
+
   if state.has_ended { return :ended }
   if state.position.x is none or state.position.y is none { return :unknown_xy }
   if state.is_spin_in_doubt { return :spin_in_doubt }

@@ -1,5 +1,5 @@
 // Cuts a job into the fewest sections that fit the controller's memory.
-import ./clearance { Clearance, Obstacle, is_raised, obstacle }
+import ./clearance { Clearance, Obstacle, can_resume, is_raised, obstacle }
 import ./job { Job }
 import ./number { Number }
 import ./opening { opening_lines }
@@ -32,16 +32,22 @@ spec fn holds_its_lines(section: Section, job: Job) -> Bool {
   section.bytes.contains(job.text_between(section.from, section.to))
 }
 
+spec fn may_cut_at(job: Job, place: Size, clearance: Clearance) -> Bool {
+  line = job.lines.get(place - 1) else return false
+  uses_lengths = any each in job.lines { each.after.tool_length is some(:offset(1..)) }
+  is_raised(line.after, clearance) and can_resume(line.after, uses_lengths)
+}
+
 pub fn cut(job: Job, settings: Settings) -> List<Section> {
   // Every section fits in memory.
   claim if succeeds {
     every section in result { section.bytes.size <= settings.memory }
   }
 
-  // Every cut is at or above the clearance height.
+  // Every cut is at or above the clearance height, and nothing else forbids it.
   claim if succeeds {
     every section in result {
-      section.to == job.lines.size or is_raised(job.machine_at(section.to), settings.clearance)
+      section.to == job.lines.size or may_cut_at(job, section.to, settings.clearance)
     }
   }
 
@@ -65,8 +71,13 @@ pub fn cut(job: Job, settings: Settings) -> List<Section> {
 
 fn find_starts(job: Job, settings: Settings) -> List<Start> {
   claim result.size > 0 and result[0].place == 0
-  claim every i in 1..result.size {
-    is_raised(job.machine_at(result[i].place), settings.clearance)
+  claim every i in 1..result.size { may_cut_at(job, result[i].place, settings.clearance) }
+
+  // No place that allows a cut is overlooked.
+  claim every place in 1..job.lines.size {
+    if may_cut_at(job, place, settings.clearance) {
+      any start in result { start.place == place }
+    }
   }
 
   uses_lengths = job.uses_tool_lengths()
