@@ -1,6 +1,6 @@
 // The lines that bring a freshly reset machine to the state that a section inherits.
 import ./block { Axes, Block }
-import ./clearance { obstacle }
+import ./clearance { can_resume }
 import ./machine { Machine }
 import ./number { Number }
 
@@ -30,20 +30,33 @@ fn blocks(state: Machine, spin_up: Number?) -> [Block; 12] {
 }
 
 // Wherever a cut is allowed, its opening takes a machine that knows nothing to exactly the state
-// that the job had reached.
+// that the job had reached. Its only moves are rapids: to the job's height, and then across at it.
 pub fn restores_state(state: Machine, spin_up: Number?) -> Bool {
-  require state.is_coherent(),
-    state.position.z is not none,
-    obstacle(state, uses_lengths: false) is none
-  claim succeeds and result
+  claim if state.is_coherent()
+      and state.position.z is not none
+      and can_resume(state, uses_lengths: false) {
+    succeeds and result
+  }
 
   var fresh = Machine {}
-  for block in blocks(state, spin_up) { fresh = fresh.after(block) }
+  for block in blocks(state, spin_up) {
+    was_raised = fresh.position.z == state.position.z
+    fresh = fresh.after(block)
+    is_safe_move = fresh.motion == :rapid
+      and fresh.position.z == state.position.z
+      and (was_raised or (block.axes.x is none and block.axes.y is none))
+    if block.goes_home or (block.is_move() and not is_safe_move) { return false }
+  }
+
   fresh == state
 }
 
 // `spin_up` is the P of a G4 that waits for the spindle.
-pub fn opening_lines(state: Machine, spin_up: Number?) -> List<Text> {
+pub fn opening_text(state: Machine, spin_up: Number?, newline: Str) -> Text {
+  opening_lines(state, spin_up).join(newline) + newline
+}
+
+fn opening_lines(state: Machine, spin_up: Number?) -> List<Text> {
   blocks(state, spin_up).map(block => spelled(block)).filter(line => not line.is_empty())
 }
 

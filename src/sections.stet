@@ -2,7 +2,7 @@
 import ./clearance { Clearance, Obstacle, can_resume, is_raised, obstacle }
 import ./job { Job }
 import ./number { Number }
-import ./opening { opening_lines }
+import ./opening { opening_text, restores_state }
 
 pub data Settings { memory: Size, clearance: Clearance, spin_up: Number? = none }
 
@@ -28,8 +28,20 @@ spec fn run_up_to(sections: [Section], place: Int) -> Bool {
     and every i in 1..sections.size { sections[i - 1].to == sections[i].from }
 }
 
-spec fn holds_its_lines(section: Section, job: Job) -> Bool {
-  section.bytes.contains(job.text_between(section.from, section.to))
+// The section is its heading, its opening, its share of the lines and its stops, and nothing else.
+// Only a section that holds the job's own M2 or M30 goes without the stops.
+spec fn is_laid_out(section: Section, index: Size, job: Job) -> Bool {
+  newline = job.newline.bytes
+  title = "(SECTION ".bytes + signed_decimal(index + 1) + ")".bytes + newline
+  stops = "M5".bytes + newline + "M9".bytes + newline + "M30".bytes + newline
+  closing = if section.to == job.lines.size and job.has_end() { job.tail } else { stops + job.tail }
+  section.from <= section.to <= job.lines.size
+    and section.bytes
+      == job.head
+        + title
+        + section.opening.bytes
+        + job.text_between(section.from, section.to)
+        + closing
 }
 
 spec fn may_cut_at(job: Job, place: Size, clearance: Clearance) -> Bool {
@@ -51,10 +63,23 @@ pub fn cut(job: Job, settings: Settings) -> List<Section> {
     }
   }
 
-  // The job's lines are shared out in order, and each section has its share unchanged.
+  // The job's lines are shared out in order, and each section has just its share, unchanged.
   claim if succeeds { run_up_to(result, job.lines.size) }
   claim if succeeds {
-    every section in result { holds_its_lines(section, job) }
+    every index, section in result { is_laid_out(section, index, job) }
+  }
+
+  // Each opening is written from the state at its cut, and its commands bring that state back.
+  claim if succeeds {
+    every section in result {
+      if section.from == 0 {
+        section.opening == ""
+      } else {
+        state = job.machine_at(section.from)
+        section.opening == opening_text(state, settings.spin_up, job.newline)
+          and restores_state(state, settings.spin_up)
+      }
+    }
   }
 
   starts = find_starts(job, settings)
@@ -70,8 +95,12 @@ pub fn cut(job: Job, settings: Settings) -> List<Section> {
 }
 
 fn find_starts(job: Job, settings: Settings) -> List<Start> {
-  claim result.size > 0 and result[0].place == 0
-  claim every i in 1..result.size { may_cut_at(job, result[i].place, settings.clearance) }
+  claim result.size > 0 and result[0].place == 0 and result[0].opening == ""
+  claim every i in 1..result.size {
+    may_cut_at(job, result[i].place, settings.clearance)
+      and result[i].opening
+        == opening_text(job.machine_at(result[i].place), settings.spin_up, job.newline)
+  }
 
   // No place that allows a cut is overlooked.
   claim every place in 1..job.lines.size {
@@ -85,8 +114,7 @@ fn find_starts(job: Job, settings: Settings) -> List<Start> {
   for place in 1..job.lines.size {
     state = job.machine_at(place)
     if settings.clearance.allows_cut(state, uses_lengths) {
-      lines = opening_lines(state, settings.spin_up)
-      starts.push(Start { place, opening: lines.join(job.newline) + job.newline })
+      starts.push(Start { place, opening: opening_text(state, settings.spin_up, job.newline) })
     }
   }
 
@@ -98,10 +126,16 @@ fn pack(job: Job, starts: [Start], memory: Size) -> List<Section> {
   claim if succeeds {
     run_up_to(result, job.lines.size) and every section in result {
       section.bytes.size <= memory
-        and holds_its_lines(section, job)
+        and (any start in starts {
+          start.place == section.from and start.opening == section.opening
+        })
         and (section.to == job.lines.size
           or any i in 1..starts.size { starts[i].place == section.to })
     }
+  }
+
+  claim if succeeds {
+    every index, section in result { is_laid_out(section, index, job) }
   }
 
   stops = "M5{job.newline}M9{job.newline}M30{job.newline}"
@@ -137,11 +171,7 @@ fn pack(job: Job, starts: [Start], memory: Size) -> List<Section> {
   }
 }
 
-fn framed(top: [u8], lines: [u8], closing: [u8]) -> List<u8> {
-  claim result.size == top.size + lines.size + closing.size and result.contains(lines)
-
-  top + lines + closing
-}
+fn framed(top: [u8], lines: [u8], closing: [u8]) -> List<u8> { top + lines + closing }
 
 // Of the starts whose offset is within the limit, picks the one whose own section can reach
 // farthest. That's usually the last, but an earlier one may have a shorter opening.
