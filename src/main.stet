@@ -7,13 +7,42 @@ import ./audit
 import ./clearance { Clearance }
 import ./job { Job }
 import ./number { Number }
-import ./sections { Settings }
+import ./sections { Section, Settings }
 import ./sheet { sheet }
 import ./warnings
 
-// Nothing is saved unless the job was read, cut and replayed without a fault.
-claim before save(_, _) {
-  Job.read returned _ and sections.cut returned _ and audit.passes returned true
+// Nothing is saved unless the job was read, cut and replayed without a fault. What's saved is the
+// sections of the job that was read, cut as the command line asks.
+claim before save(_, files) {
+  any cli.read<Options>(_, _, _, _, _) returned options {
+    any io.Reader.read_all(_, _) returned source {
+      any Job.read(read_source) returned job {
+        any sections.cut(cut_job, settings) returned parts {
+          read_source == source
+            and cut_job == job
+            and are_as_asked(settings, options)
+            and audit.passes(job, parts, options.clearance) returned true
+            and are_files_of(files, parts)
+        }
+      }
+    }
+  }
+}
+
+spec fn are_as_asked(settings: Settings, options: Options) -> Bool {
+  settings.memory == options.memory
+    and settings.clearance == options.clearance
+    and settings.spin_up == options.spin_up
+}
+
+// Each section has a file of its own, in order, and the sheet comes last.
+spec fn are_files_of(files: [OutputFile], parts: [Section]) -> Bool {
+  files.size == parts.size + 1
+    and files[parts.size].name == sheet_name
+    and every index, part in parts {
+      files[index].bytes == part.bytes
+        and files[index].name == sections.file_name(index, parts.size)
+    }
 }
 
 claim never uses files except [files.read, save]
@@ -44,6 +73,18 @@ const sheet_name = "sheet.txt"
 
 data OutputFile { name: Text, bytes: List<u8> }
 
+fn output_files(parts: [Section], take review: Text) -> List<OutputFile> {
+  claim are_files_of(result, parts)
+
+  var files = List<OutputFile>()
+  for index, part in parts {
+    files.push(OutputFile { name: sections.file_name(index, parts.size), bytes: part.bytes })
+  }
+
+  files.push(OutputFile { name: sheet_name, bytes: review.into_bytes() })
+  files
+}
+
 // A folder that already holds something is refused, so that a section left from an earlier run
 // can't be taken for one of this job's.
 fn save(folder: Path, files: [OutputFile]) {
@@ -60,6 +101,9 @@ fn save(folder: Path, files: [OutputFile]) {
 }
 
 fn run(options: Options) {
+  claim if succeeds { save returned _ }
+  claim save.calls.size <= 1
+
   source = io.reader_or_stdin(options.job.path()).read_all() catch e {
     fail Failure.unreadable("{e}")
   }
@@ -74,14 +118,9 @@ fn run(options: Options) {
   parts = sections.cut(job, settings) catch e { fail Failure.refused("{e}") }
   if not audit.passes(job, parts, settings.clearance) { panic("the sections don't match the job") }
 
-  var files = List<OutputFile>()
-  for index, part in parts {
-    files.push(OutputFile { name: sections.file_name(index, parts.size), bytes: part.bytes })
-  }
-
   concerns = warnings.find(job, settings.clearance)
   review = sheet("{options.job}", job, parts, settings, concerns)
-  files.push(OutputFile { name: sheet_name, bytes: review.into_bytes() })
+  files = output_files(parts, review)
   save(options.out.path(), files) catch e { fail Failure.unsaved("can't save {options.out}: {e}") }
 
   for warning in concerns { io.print_error("gcut: warning: {warning}") }
