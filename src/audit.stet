@@ -1,7 +1,7 @@
 // Reads the finished sections back, each on a freshly reset machine, and compares them with the
 // job. This runs on every conversion, and covers the step from an opening's blocks to its text.
 import ./clearance { Clearance }
-import ./job { Job }
+import ./job { Job, Line }
 import ./sections { Section }
 
 pub fn passes(job: Job, sections: [Section], clearance: Clearance) -> Bool {
@@ -25,9 +25,24 @@ fn replays(job: Job, section: Section, clearance: Clearance) -> Bool {
   // The same lines, run from the same state, make the same moves at the same feeds.
   replay.machine_at(from) == job.machine_at(section.from)
     and replay.text_between(from, to) == job.text_between(section.from, section.to)
-    and replay.lines[..from].all(
-      line => not line.is_move or (line.after.motion == :rapid and clearance.is_met_by(line.after))
-    )
-    and replay.lines[to..].all(line => not line.is_move)
+    and opens_safely(replay, from, clearance)
+    and replay.lines[to..].all(line => stays_put(line))
     and replay.has_end()
+}
+
+// G28 isn't counted as a move, but it does name axes.
+fn stays_put(line: Line) -> Bool { not line.is_move and line.axes.is_empty() }
+
+// Every move before `end` is a rapid to a clear height, and a sideways one starts from one too.
+fn opens_safely(replay: Job, end: Size, clearance: Clearance) -> Bool {
+  for place, line in replay.lines[..end] {
+    is_vertical = line.axes.x is none and line.axes.y is none
+    is_safe_move = line.is_move
+      and line.after.motion == :rapid
+      and clearance.is_met_by(line.after)
+      and (is_vertical or clearance.is_met_by(replay.machine_at(place)))
+    if not stays_put(line) and not is_safe_move { return false }
+  }
+
+  true
 }

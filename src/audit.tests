@@ -29,6 +29,7 @@ test "a wrong setting in an opening is caught" {
 
 test "an opening that moves sideways before it has risen is caught" {
   expect not passes_after_replacing(1, "G90 G54", "G90 G54 G0 X9.")
+  expect not passes_after_replacing(1, "H1 Z5.", "H1 Z5. {each("X9.", "Y9.")}")
 }
 
 test "a changed line of the job is caught" { expect not passes_after_replacing(0, "X40.", "X41.") }
@@ -36,4 +37,17 @@ test "a changed line of the job is caught" { expect not passes_after_replacing(0
 test "a closing that moves or doesn't end is caught" {
   expect not passes_after_replacing(0, "M9", "Z0")
   expect not passes_after_replacing(0, "M30", "M0")
+}
+
+test "a trip home that was added is caught" {
+  expect not passes_after_replacing(1, "G90 G54", "G90 G54 G28 Z0")
+  expect not passes_after_replacing(0, "M9", "G28 X0")
+}
+
+test "a section that can't be read, or is cut short, is caught" {
+  expect not passes_after_replacing(1, "M8", "M88")
+
+  var sections = two_sections()
+  sections[1].bytes = copy "G21\nM30\n".bytes
+  expect not passes(Job.read(two_slots), sections, five_mm)
 }
