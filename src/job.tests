@@ -62,3 +62,18 @@ test "wherever an axis is known, the model mill is there" (
     }
   }
 }
+
+test refusal {
+  "G54.1"    => "line 1: unknown command G54.1"
+  "M3.5"     => "line 1: unknown command M3.5"
+  "G0 G1"    => "line 1: G1 repeats or contradicts another word on its line"
+  "F-1"      => "line 1: F-1 can't be negative"
+  "T1.5"     => "line 1: T1.5 has to be a whole number, and not negative"
+  "G4"       => "line 1: G4 and P have to be on the same line"
+  "H1"       => "line 1: G43 and H have to be on the same line"
+  "G4 P1 I1" => "line 1: G4 can't share its line with X, Y, Z, I, J or R"
+  "G28"      => "line 1: G28 has to name the axes to send home"
+  "G21\rG90" => "line 1: unexpected byte 0x0d"
+  "X"        => "line 1: X needs a number with at most 9 digits on each side of its point"
+  "G21 ("    => "line 1: a comment has no closing parenthesis"
+}

@@ -31,3 +31,21 @@ test "only a whole number names a code" {
   expect parsed("54.1").whole() is none
   expect parsed("-1").whole() is none
 }
+
+type NineDigits = Int where 0 <= it <= 999_999_999
+type Places = Int where 0 <= it <= 9
+
+test "a number has exactly the value that was written, and is restated with it" (
+  is_negative: Bool,
+  whole: NineDigits,
+  digits: NineDigits,
+  places: Places?,
+) {
+  scale = 10.pow(9 - (places else 0))
+  fraction = if places is some(count) { ".{digits.zero_pad(9)[..count]}" } else { "" }
+  number = parsed("{if is_negative { "-" } else { "" }}{whole}{fraction}")
+  billionths = whole * 1_000_000_000 + digits / scale * scale
+  expect number.value.units == if is_negative { -billionths } else { billionths }
+  expect number.has_point == (places is not none)
+  expect parsed("{number}") == number
+}

@@ -13,7 +13,8 @@ test "an ordinary job has no warnings" {
 }
 
 test "a feed across the clearance height suggests that the height is too low" {
-  expect warnings_for("{each("G1 X1.", "G3 I1.")} / M30") == once(:feeds_while_clear, 2)
+  expect warnings_for("{each("G1 X1.", "G1 Y1.", "G2 I1.", "G3 I1.")} / M30")
+    == once(:feeds_while_clear, 2)
 }
 
 test "a controller might read a coordinate differently" {
@@ -28,4 +29,11 @@ test "a job with no end may have been cut short" {
 test "a repeated warning is given once" {
   [warning] = warnings_for("Z6 / Z7 / X1 Y1 / M30") else panic("there's one warning")
   expect "{warning}".starts_with("line 2 and 2 more: a coordinate has no decimal point.")
+}
+
+test "a job in inches may take finer steps" {
+  clearance = Clearance { height: 1, units: :inches }
+  axis = each("X", "Y", "Z")
+  expect find(Job.read("G20 G91 G0 {axis}0.0001 M30"), clearance).is_empty()
+  expect find(Job.read("G20 G91 G0 {axis}0.00015 M30"), clearance) == once(:fine_step, 1)
 }
