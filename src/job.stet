@@ -67,11 +67,17 @@ pub fn Job.machine_at(self, place: Size) -> Machine {
 }
 
 pub fn Job.text_between(self, from: Size, to: Size) -> [u8] {
+  claim result == @body[start_of(@lines, from)..start_of(@lines, to)]
+
   @body[@offset_at(from)..@offset_at(to)]
 }
 
 // Whether the job has its own M2 or M30.
-pub fn Job.has_end(self) -> Bool { @machine_at(@lines.size).has_ended }
+pub fn Job.has_end(self) -> Bool {
+  claim result == (@lines.last() is some(line) and line.after.has_ended)
+
+  @machine_at(@lines.size).has_ended
+}
 
 pub fn Job.uses_tool_lengths(self) -> Bool { @lines.any(line => line.after.has_tool_length()) }
 

@@ -22,6 +22,11 @@ test "a job needs no marks, no end and no last line break" {
   expect job.body == "G21\nG90\n".bytes
 }
 
+test "either mark gives the sections a closing one" {
+  expect Job.read(each("%\nG21", "G21\n%")).tail == "%\n".bytes
+  expect Job.read("G21\n%").head.is_empty()
+}
+
 test "a job that has CR LF keeps it" {
   job = Job.read("%\r\nG21\r\nG90\n")
   expect concat([job.head, job.body, job.tail]) == "%\r\nG21\r\nG90\r\n%\r\n".bytes

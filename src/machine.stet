@@ -127,6 +127,14 @@ spec fn Machine.axis_follows(
 pub fn Machine.after(self, block: Block) -> Machine {
   claim if succeeds and @is_coherent() { result.is_coherent() and result.follows(self, block) }
 
+  // No move is accepted that would rely on the controller's defaults.
+  claim if succeeds and block.is_move() {
+    result.units is not none
+      and result.distance is not none
+      and result.motion is some(motion)
+      and (motion == :rapid or (result.feed is some(feed) and feed.value > 0))
+  }
+
   // A height is never carried over a tool change, a trip home or a new work offset.
   claim if succeeds and result.position.z is some(z) {
     not block.changes_tool
