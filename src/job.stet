@@ -9,6 +9,8 @@ pub data Line {
   axes: Axes,   // as they were written
   is_move: Bool,
   after: Machine,
+
+  // The line and what it was read as. Only the claims see these, so they take no memory.
   text: ProofOnly<List<u8>>,
   block: ProofOnly<Block>,
 }

@@ -28,20 +28,28 @@ spec fn run_up_to(sections: [Section], place: Int) -> Bool {
     and every i in 1..sections.size { sections[i - 1].to == sections[i].from }
 }
 
+spec fn heading(job: Job, index: Int) -> [u8] {
+  opaque
+  job.head + "(SECTION ".bytes + signed_decimal(index + 1) + ")".bytes + job.newline.bytes
+}
+
+spec fn closing_stops(job: Job) -> [u8] {
+  opaque
+  newline = job.newline.bytes
+  "M5".bytes + newline + "M9".bytes + newline + "M30".bytes + newline + job.tail
+}
+
 // The section is its heading, its opening, its share of the lines and its stops, and nothing else.
 // Only a section that holds the job's own M2 or M30 goes without the stops.
 spec fn is_laid_out(section: Section, index: Size, job: Job) -> Bool {
-  newline = job.newline.bytes
-  title = "(SECTION ".bytes + signed_decimal(index + 1) + ")".bytes + newline
-  stops = "M5".bytes + newline + "M9".bytes + newline + "M30".bytes + newline
-  closing = if section.to == job.lines.size and job.has_end() { job.tail } else { stops + job.tail }
+  opaque
+  has_own_end = section.to == job.lines.size and job.has_end()
   section.from <= section.to <= job.lines.size
     and section.bytes
-      == job.head
-        + title
+      == heading(job, index)
         + section.opening.bytes
         + job.text_between(section.from, section.to)
-        + closing
+        + (if has_own_end { job.tail } else { closing_stops(job) })
 }
 
 spec fn may_cut_at(job: Job, place: Size, clearance: Clearance) -> Bool {
@@ -142,10 +150,14 @@ fn pack(job: Job, starts: [Start], memory: Size) -> List<Section> {
   closing = concat([stops, job.tail])
   last_closing = if job.has_end() { job.tail } else { closing }
 
+  // The proof of the layout is slow without this step and the one on `top`.
+  prove closing == closing_stops(job)
+
   var sections = List<Section>(), current = 0
   loop {
     Start { place: from, opening } = starts[current]
     top = concat([job.head, "(SECTION {sections.size + 1}){job.newline}", opening])
+    prove top == heading(job, sections.size) + opening.bytes  // See above.
     rest = job.text_between(from, job.lines.size)
     if top.size + rest.size + last_closing.size <= memory {
       sections.push(Section {
