@@ -67,6 +67,12 @@ test "an earlier cut is chosen if only its shorter opening leaves room" {
   expect texts(source, 93)[1].contains("X0 Y0 / S1M3T2 / Z0")
 }
 
+test "a step that had no point isn't restated with one" {
+  // An old controller may read X5000 as 5mm, but X5000. is always 5 meters.
+  source = "G21 G90 G0 X0. Y0. Z9. ({"a".repeat(40)})\nG91 X5000\nZ-9. ({"b".repeat(40)})\nM30"
+  expect texts(source, 99)[1].contains("G0 Z9. / X5000 Y0. / G91")
+}
+
 test "file names sort in running order" {
   expect file_name(0, 2) == "section-001.nc"
   expect file_name(8, 1000) == "section-0009.nc" and file_name(999, 1000) == "section-1000.nc"
