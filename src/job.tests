@@ -62,7 +62,13 @@ test "wherever an axis is known, the model mill is there" (
     z = if state.is_length_in_doubt { none } else { state.position.z }
     for axis, tracked in [state.position.x, state.position.y, z] {
       if tracked is some(at) {
-        expect (at.value * mill.unit()).units == mill.tip()[axis] * 1_000_000_000
+        unit = if habits.counts_steps and not at.has_point {
+          mill.unit() / 1000
+        } else {
+          mill.unit()
+        }
+
+        expect (at.value * unit).units == mill.tip()[axis] * 1_000_000_000
       }
     }
   }

@@ -116,10 +116,22 @@ spec fn Machine.axis_follows(
   if block.goes_home { return to is none }
   if @distance == :absolute { return to == given }
   start = from else return to is none
-  @distance == :incremental
-    and to is some(end)
-    and end.value.units == start.value.units + given.value.units
-    and end.has_point == (start.has_point or given.has_point)
+  total_with = with_point(start) + with_point(given)
+  total_without = without_point(start) + without_point(given)
+  @distance == :incremental and match to {
+    some(end) => with_point(end) == total_with and without_point(end) == total_without
+    none => total_with != 0 and total_without != 0
+  }
+}
+
+// We don't know how long a controller takes a number with no point to be. So a position is only
+// right on every controller if the numbers with a point and those without add up separately.
+spec fn with_point(number: Number) -> Int {
+  if number.has_point { number.value.units } else { 0 }
+}
+
+spec fn without_point(number: Number) -> Int {
+  if number.has_point { 0 } else { number.value.units }
 }
 
 // Carries out a block's words in the order that a controller does, whatever their order on the

@@ -2,7 +2,11 @@
 // code. Unlike the program, it always knows where the spindle is, in the machine's own coordinates.
 
 // The ways in which controllers disagree.
-pub data Habits { pauses_stop_spindle: Bool, home_cancels_length: Bool }
+pub data Habits {
+  pauses_stop_spindle: Bool,
+  home_cancels_length: Bool,
+  counts_steps: Bool,  // reads X10, which has no point, as 10 thousandths
+}
 
 // Lengths are in these steps, so that a thousandth of either unit is a whole number of them.
 const millimeter = 10_000
@@ -60,6 +64,14 @@ fn thousandths(word: Str) -> Int {
   (value * 1000).round().to_int() else panic("too large")
 }
 
+fn Mill.coordinate(self, word: Str) -> Int {
+  if @habits.counts_steps and not word.has('.') {
+    thousandths(word) / 1000
+  } else {
+    thousandths(word)
+  }
+}
+
 fn Mill.is_in(self, mode: Mode, word: Str) -> Bool { @modes.get(mode) == word }
 fn Mill.number_of(self, mode: Mode) -> Int { thousandths(@modes.get(mode) else "G0") }
 
@@ -101,7 +113,7 @@ fn Mill.run_line(edit self, words: [Str]) {
   for word in words {
     match word[0] {
       'N' => label = word
-      'X' | 'Y' | 'Z' => targets[word[0] - 'X'] = thousandths(word)
+      'X' | 'Y' | 'Z' => targets[word[0] - 'X'] = @coordinate(word)
       'I' | 'J' | 'R' => arc.push(word)
       'F' => @modes[:feed] = word
       'S' => @modes[:speed] = word

@@ -155,7 +155,12 @@ fn every_kind_of_step() -> List<Step> {
 test "the model mill agrees after each command, at every place that allows a cut" {
   setup = Setup { is_in_inches: each(false, true), is_bare: each(false, true) }
   is_strict = each(false, true)
-  habits = Habits { pauses_stop_spindle: is_strict, home_cancels_length: is_strict }
+  habits = Habits {
+    pauses_stop_spindle: is_strict,
+    home_cancels_length: is_strict,
+    counts_steps: is_strict,
+  }
+
   for step in every_kind_of_step() {
     // With a long comment at each end, the job needs whichever cut it's offered.
     padding = "({"a".repeat(400)})\n"
