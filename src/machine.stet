@@ -250,6 +250,7 @@ fn moved(from: Number?, word: Number?, distance: Distance) -> Number? {
   given = word else return from
   if distance == :absolute { return given }
   start = try from
+  if not start.can_add(given) { return none }
   end = start.plus(given) else fail Untrackable.too_far
   end
 }

@@ -16,7 +16,11 @@ test "a line inherits whatever it leaves out" {
 }
 
 test "incremental moves add up exactly" {
-  expect position_after("G91 X0.1 / X0.2 Z-4 / G90 Y0") == "1.3 0 -1"
+  expect position_after("X1. / G91 X0.1 / X0.2 Z-4 / G90 Y0") == "1.3 0 -1"
+}
+
+test "an axis is lost when a number with a point is added to one without" {
+  expect position_after(each("G91 X0.1", "X1. / G91 X5", "G91 X0.1 / X-0.1")) == "? 2 3"
 }
 
 test "an arc ends at its axes, and a full circle where it began" {

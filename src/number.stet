@@ -29,9 +29,17 @@ pub Number is FromText {
   fn read(text: Str) -> Number? { Number.parse(text) }
 }
 
+// No one number means X1. plus X5 on every controller. Zero is the same with or without a point.
+pub fn Number.can_add(self, step: Number) -> Bool {
+  @has_point == step.has_point or @value == 0 or step.value == 0
+}
+
 // Returns none if the sum is too large.
 pub fn Number.plus(self, step: Number) -> Number? {
-  Number { value: try Amount.of(@value + step.value), has_point: @has_point or step.has_point }
+  require @can_add(step)
+
+  has_point = if step.value == 0 { @has_point } else { step.has_point }
+  Number { value: try Amount.of(@value + step.value), has_point }
 }
 
 // Returns none for a fraction or a negative number, which can't name a code or a tool.

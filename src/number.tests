@@ -22,7 +22,9 @@ test "a restated number reads back with the same value" (number: Number) {
 test "sums are exact" {
   expect parsed("0.1").plus(parsed("0.2")) == parsed("0.3")
   expect parsed("1").plus(parsed("2")) == parsed("3")
-  expect parsed("1").plus(parsed("2.")) == parsed("3.")
+  expect parsed("0.").plus(parsed("2")) == parsed("2")
+  expect parsed("1").plus(parsed("0.")) == parsed("1")
+  expect not parsed("1").can_add(parsed("2."))
   expect parsed("999999999").plus(parsed("1")) is none
 }
 
