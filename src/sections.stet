@@ -98,6 +98,7 @@ pub fn cut(job: Job, settings: Settings) -> List<Section> {
       settings,
       least_memory: least_memory(job, starts),
       near_miss: near_miss(job, stuck, settings.clearance),
+      mixed_line: mixed_line(job, stuck),
     }
   }
 }
@@ -212,6 +213,7 @@ pub data TooLarge {
   settings: Settings,
   least_memory: Size,
   near_miss: NearMiss?,
+  mixed_line: Int?,
 }
 
 // A line after which Z is high enough, but something else prevents a cut.
@@ -223,6 +225,10 @@ pub TooLarge is Shown {
       + " bytes, and have no place to cut at or above {@settings.clearance}."
     if @near_miss is some(miss) {
       message += " Z is high enough after line {miss.line}, but {miss.obstacle.message}."
+    }
+
+    if @mixed_line is some(line) {
+      message += " Line {line} loses the position, as it adds numbers with and without a point."
     }
 
     "{message} The job needs a memory of at least {@least_memory} bytes."
@@ -251,6 +257,20 @@ fn near_miss(job: Job, stuck: Stuck, clearance: Clearance) -> NearMiss? {
     if clearance.is_met_by(line.after) and obstacle(line.after, uses_lengths) is some(found) {
       return NearMiss { line: line.number, obstacle: found }
     }
+  }
+
+  none
+}
+
+// The first of the lines whose incremental move can't be added to the position before it.
+fn mixed_line(job: Job, stuck: Stuck) -> Int? {
+  for place in stuck.from..stuck.to {
+    line = job.lines[place]
+    from = job.machine_at(place).position
+    is_mixed = [(from.x, line.axes.x), (from.y, line.axes.y), (from.z, line.axes.z)].any(
+      axis => axis is (some(start), some(step)) and not start.can_add(step)
+    )
+    if line.is_move and line.after.distance == :incremental and is_mixed { return line.number }
   }
 
   none

@@ -55,6 +55,15 @@ test "a refusal says why a clear place wasn't used" {
     .contains("Z is high enough after line 1, but X or Y isn't known.")
 }
 
+test "a refusal names the line that mixed numbers with and without a point" {
+  axis = each("X", "Y", "Z")
+  source =
+    "G21 G90 G0 X1. Y1. Z1.\nG91 {axis}5\nZ9. ({"a".repeat(40)})\nZ-9. ({"b".repeat(40)})\nM30"
+  expect refusal(source, 99).contains("Line 2 loses the position")
+  expect refusal(source.replace("5", "5."), 110) == "accepted"
+  expect not refusal(source.replace("G91", each("G90", "G91 G28")), 50).contains("loses")
+}
+
 test "a job that uses tool lengths isn't cut before the first one is in effect" {
   source = "G21 G90 G0 X0 Y0 Z200 ({"a".repeat(40)})\nG43 H1 Z0 ({"b".repeat(40)})\nM30"
   expect refusal(source, 99).contains("after line 1, but G43 isn't in effect")
