@@ -8,7 +8,7 @@ test "words may be packed, spaced or in lower case" {
 
 test "comments are skipped" {
   expect spelled("G0 (not Z-5; yet) Z5 ; lift (a little") == "G0 Z5"
-  expect spelled("; G1 Z-5") == ""
+  expect spelled("; G1 is next") == ""
   expect spelled("G0 Z5;") == "G0 Z5"
   expect spelled(concat(["T1 (", [0xd8], "6)"])) == "T1"
 }
@@ -30,6 +30,11 @@ test "commands can't hide behind a second semicolon" {
   between = each("", " ", " (plunge)", " (a; b)", " now plunge")
   expect split("G0 Z5;{between}; G1 Z-5") fails :commands_after_semicolon
   expect spelled("G0 Z5;{between}; and rest;") == "G0 Z5"
+}
+
+test "a plunge can't hide behind a line's first semicolon, or behind a slash" {
+  line = each(";G1 Z-5", "(plunge); G1 Z-5", "G0 Z5;/G1 Z-5")
+  expect split(line) fails :commands_after_semicolon
 }
 
 type Letter = u8 where 'A' <= it <= 'Z'
