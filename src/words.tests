@@ -37,6 +37,30 @@ test "a plunge can't hide behind a line's first semicolon, or behind a slash" {
   expect split(line) fails :commands_after_semicolon
 }
 
+// What may stand between semicolons, and whether a controller that ends blocks there would act on
+// it.
+table Part | text: Str          | acts: Bool {
+  empty    | ""                 | false
+  blank    | " "                | false
+  comment  | "(up; not Z-5)"    | false
+  prose    | " T1 is a drill"   | false
+  slash    | "/ or not"         | false
+  plunge   | "G1 Z-5."          | true
+  remarked | " (go) z-5 (down)" | true
+  unknown  | "G81 Q2"           | true
+  optional | " /G1 Z-5."        | true
+}
+
+test "a line is accepted just if it does the same whatever a semicolon means" (parts: List<Part>) {
+  first = each("", "(start)", "N5", "G0 Z5")
+  line = first + parts.map(part => ";{part.text}").join("")
+  if parts.any(part => part.acts) {
+    expect split(line) fails :commands_after_semicolon
+  } else {
+    expect split(line) == split(first)
+  }
+}
+
 type Letter = u8 where 'A' <= it <= 'Z'
 
 table Gap | text: Str {
