@@ -6,7 +6,7 @@ SPEC.md names no controller, so these are guesses for the owner to confirm.
 - **Is the subset the right one?** It's the common core of Fanuc-style milling code. Canned cycles, cutter compensation and subprograms count as unknown commands.
 - **Does the controller read `X10` as 10 units?** Some old ones read it as 10 of their smallest steps. We compare it with the clearance height as 10 units, restate it as it was written, and give a warning. On such a controller `Z1000` is 1mm, and yet we'd cut there with a clearance of 5mm. The alternative is never to cut at a Z that has no point.
 - **Is `T1 M6` harmless when tool 1 is already in the spindle?** Each opening restates the tool that way, with no trip home first. The sheet asks the machinist to confirm it.
-- **Does the controller skip a line such as `; G1 Z-5`?** Some end a block at a semicolon, and would run it. We take a line with no command before its first semicolon for a comment.
+- **Does a semicolon begin a comment?** Some controllers end a block there, and run what follows. So we refuse `; G1 Z-5`, though it may only be commented out. What doesn't read as words is taken for a comment, even a macro such as `; G1 Z#1`. If the controller runs those, we should refuse all text after a semicolon. If it never does, we could accept it all.
 - **Is memory counted in bytes of the file?** We count every byte of a section, including comments and line ends.
 
 ## Rules that must always hold
@@ -20,7 +20,7 @@ SPEC.md names no controller, so these are guesses for the owner to confirm.
 ## Other rules
 - A job is refused if it moves before stating its units, G90 or G91, and a motion code, or if it cuts with no feed rate. G28 needs none of those.
 - A job is refused if it changes units, has M6 with no new T, or has commands after M2, M30 or a closing `%`.
-- A line is refused if two of its words contradict each other, or if it has commands both before and after a semicolon. What follows any of its semicolons counts as commands if it reads as words, up to the next one.
+- A line is refused if two of its words contradict each other, or if it has commands after a semicolon. What follows any of its semicolons counts as commands if it reads as words, up to the next one, with or without a `/` before them.
 - A number may have 9 digits on each side of its point, and is never rounded. An arc's geometry isn't checked.
 - A cut needs X, Y and Z to be known. M6 and a new work offset lose all three, G28 loses those that it names, and a new G43 or G49 loses Z. An incremental move loses its axis if it adds a number with a point to one without, and neither is zero. Only an absolute move finds an axis again.
 - There's no cut while G2 or G3 is in effect.

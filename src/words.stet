@@ -61,10 +61,7 @@ pub fn split(line: [u8]) -> List<Word> {
   }
 
   (words, comment) = split_to_semicolon(line)
-  if not words.is_empty() and looks_like_commands(comment) {
-    fail Unreadable.commands_after_semicolon
-  }
-
+  if looks_like_commands(comment) { fail Unreadable.commands_after_semicolon }
   words
 }
 
@@ -78,8 +75,10 @@ fn looks_like_commands(comment: [u8]) -> Bool {
   false
 }
 
+// A block that begins with a slash is run unless the machinist chooses to skip it.
 fn begins_with_block(text: [u8]) -> Bool {
-  (words, _) = split_to_semicolon(text) catch _ { return false }
+  block = text.trim_start().strip_prefix("/") else text
+  (words, _) = split_to_semicolon(block) catch _ { return false }
   not words.is_empty()
 }
 
