@@ -69,3 +69,14 @@ test "the sheet doesn't guess at what the job never says" {
   expect text.contains("X1. Y? Z?") and text.contains("Lowest Z    not known")
   expect text.contains("none named") and text.contains("M5, M9, M30")
 }
+
+test "the lowest Z isn't a safe height when the tool goes below it" {
+  lines = each("G91 G43 H1 Z-45.\nG1 Z-20. F100.", "G28 Z-5.")
+  expect not sheet_for("G21 G90 G0 X0. Y0. Z50.\n{lines}", 999).contains("Lowest Z    Z50.")
+}
+
+test "the lowest Z counts the opening's own move" {
+  padding = "({"a".repeat(50)})"
+  text = sheet_for("G21 G90 G0 X0. Y0. Z5. {padding}\nZ50. {padding}\nM30", 110)
+  expect text.count("Lowest Z    Z5.\n") == 2
+}
