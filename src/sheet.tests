@@ -1,6 +1,7 @@
 import ./clearance { Clearance }
 import ./helpers { two_slots }
-import ./sections { cut }
+import ./model { Habits, Mill, Setup, Step, job_of }
+import ./sections { TooLarge, cut }
 
 fn sheet_for(source: Str, memory: Size, spin_up: Number? = none) -> Text {
   settings = Settings { memory, clearance: Clearance { height: 5, units: :millimeters }, spin_up }
@@ -79,4 +80,33 @@ test "the lowest Z counts the opening's own move" {
   padding = "({"a".repeat(50)})"
   text = sheet_for("G21 G90 G0 X0. Y0. Z5. {padding}\nZ50. {padding}\nM30", 110)
   expect text.count("Lowest Z    Z5.\n") == 2
+}
+
+fn tightest_sections(job: Job, clearance: Clearance) -> List<Section> {
+  cut(job, Settings { memory: 0, clearance }) catch TooLarge(e) {
+    cut(job, Settings { memory: e.least_memory, clearance })
+  }
+}
+
+test "a model mill reaches each section's lowest Z, and never goes down past it" (
+  setup: Setup,
+  steps: List<Step>,
+  habits: Habits,
+) {
+  source = job_of(setup, steps + steps)
+  job = Job.read(source)
+  for section in tightest_sections(job, Clearance { height: 5, units: :millimeters }) {
+    var mill = Mill { habits }
+    mill.run(section.bytes.utf8_lossy())
+    (_, some(rest)) = details(job, section, 0).cut_text("Lowest Z") else panic("it has that row")
+    shown = rest.cut('\n').0.trim()
+    if shown.strip_prefix("Z") is some(digits) and Number.parse(digits) is some(z) {
+      lowest = (z.value * mill.unit()).to_int(:down)
+      expect mill.moves.any(move => move.tip_height == lowest)
+      expect mill.moves.all(move => move.to[2] >= move.from[2] or move.tip_height >= lowest)
+    } else {
+      // Only an incremental move can go to a height that the job doesn't state.
+      expect shown.starts_with("not known") and section.bytes.contains("G91")
+    }
+  }
 }
