@@ -30,5 +30,6 @@ SPEC.md names no controller, so these are guesses for the owner to confirm.
 - An opening goes to its Z first, and then to its X and Y.
 - Each section has the job's own `%` marks and O number, if any, and a comment with its section number.
 - Blank lines, spaces around a line and comments after the end are dropped. If any line ends in CR LF, every line written does.
+- A section's lowest Z on the sheet counts its opening, and the point that a G28 goes home by way of. If a line may go down to a height that isn't known, the sheet names that line instead.
 - A job with no M2 or M30 is given the closing stops, and a warning.
 - There's also a warning for a sideways feed at or above the clearance height, and for an incremental move finer than 0.001mm or 0.0001in. Warnings go on the sheet and to standard error, and don't change the exit code.

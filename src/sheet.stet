@@ -78,7 +78,7 @@ fn details(job: Job, section: Section, memory: Size) -> Text {
     ["Size", "{section.bytes.size} of {memory} bytes"],
     ["Tools", tools_needed(job, section)],
     ["Starts at", position_text(job.machine_at(section.from).position)],
-    ["Lowest Z", lowest_z(lines).map(z => "Z{z}") else "not known"],
+    ["Lowest Z", lowest_z_text(job.machine_at(section.from).position.z, lines)],
     ["Ends at", position_text(job.machine_at(section.to).position)],
   ]
 
@@ -101,8 +101,25 @@ fn tools_needed(job: Job, section: Section) -> Text {
   if tools.is_empty() { "none named" } else { tools.map(tool => "T{tool}").join(", ") }
 }
 
-fn lowest_z(lines: [Line]) -> Number? {
-  lines.filter_map(line => line.after.position.z).min_by(z => z.value)
+// The lowest height that the tool is sent to. That includes `start`, where the opening puts it, and
+// the point that a G28 goes home by way of.
+fn lowest_z_text(start: Number?, lines: [Line]) -> Text {
+  var heights = List<Number>()
+  if start is some(z) { heights.push(z) }
+  for line in lines {
+    given = line.axes.z else continue
+    state = line.after
+    if state.distance == :incremental and given.value >= 0 { continue }
+    if state.distance == :absolute {
+      heights.push(given)
+    } else if state.position.z is some(z) and not state.is_length_in_doubt {
+      heights.push(z)
+    } else {
+      return "not known: see line {line.number}"
+    }
+  }
+
+  heights.min_by(z => z.value).map(z => "Z{z}") else "not known"
 }
 
 fn position_text(position: Axes) -> Text {

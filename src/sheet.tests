@@ -72,8 +72,13 @@ test "the sheet doesn't guess at what the job never says" {
 }
 
 test "the lowest Z isn't a safe height when the tool goes below it" {
-  lines = each("G91 G43 H1 Z-45.\nG1 Z-20. F100.", "G28 Z-5.")
-  expect not sheet_for("G21 G90 G0 X0. Y0. Z50.\n{lines}", 999).contains("Lowest Z    Z50.")
+  (lines, lowest) = each(
+    ("G91 G43 H1 Z-45.\nG1 Z-20. F100.", "not known: see line 2"),
+    ("G28 Z-5.", "Z-5."),
+    ("G91 Z-51.\nG28 Z0.", "Z-1."),
+  )
+
+  expect sheet_for("G21 G90 G0 X0. Y0. Z50.\n{lines}", 999).contains("Lowest Z    {lowest}\n")
 }
 
 test "the lowest Z counts the opening's own move" {
