@@ -71,6 +71,14 @@ pub fn cut(job: Job, settings: Settings) -> List<Section> {
     }
   }
 
+  // The same goes for each place that an opening returns to, which rules out an empty last section
+  // that opens with the tool down.
+  claim if succeeds {
+    every section in result {
+      section.from == 0 or may_cut_at(job, section.from, settings.clearance)
+    }
+  }
+
   // The job's lines are shared out in order, and each section has just its share, unchanged.
   claim if succeeds { run_up_to(result, job.lines.size) }
   claim if succeeds {
