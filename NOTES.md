@@ -6,6 +6,10 @@ SPEC.md names no controller, so these are guesses for the owner to confirm.
 - **Is the subset the right one?** It's the common core of Fanuc-style milling code. Canned cycles, cutter compensation and subprograms count as unknown commands.
 - **Does the controller read `X10` as 10 units?** Some old ones read it as 10 of their smallest steps. We compare it with the clearance height as 10 units, restate it as it was written, and give a warning. On such a controller `Z1000` is 1mm, and yet we'd cut there with a clearance of 5mm. The alternative is never to cut at a Z that has no point.
 - **Is `T1 M6` harmless when tool 1 is already in the spindle?** Each opening restates the tool that way, with no trip home first. The sheet asks the machinist to confirm it.
+- **Does `M6 T3` load tool 3, even after `T2`?** We take it to. Some changers load the waiting tool 2 and get tool 3 ready, and there an opening would load the wrong tool. The alternative is to refuse such a line.
+- **Does one clearance height serve every work offset?** We take it to. An opening goes to its Z from wherever the machine stands, and then across, so `Z5.` under G54 may cross a taller part under G55. The alternatives are a height for each offset, or to refuse a job that has several.
+- **Does the coolant keep running through M0, M1 and M6?** We take it to, so an opening may turn on coolant that the controller would have left off. The alternative is no cut until M7, M8 or M9.
+- **Does the controller round an incremental move such as `X0.0004`?** We add those up exactly, and give a warning. If it rounds each one, an opening's position is off by the total. The alternative is no cut until an absolute move.
 - **Does a semicolon begin a comment?** Some controllers end a block there, and run what follows. So we refuse `; G1 Z-5`, though it may only be commented out. What doesn't read as words is taken for a comment, even a macro such as `; G1 Z#1`. If the controller runs those, we should refuse all text after a semicolon. If it never does, we could accept it all.
 - **Is memory counted in bytes of the file?** We count every byte of a section, including comments and line ends.
 
@@ -24,9 +28,8 @@ SPEC.md names no controller, so these are guesses for the owner to confirm.
 - A number may have 9 digits on each side of its point, and is never rounded. An arc's geometry isn't checked.
 - A cut needs X, Y and Z to be known. M6 and a new work offset lose all three, G28 loses those that it names, and a new G43 or G49 loses Z. An incremental move loses its axis if it adds a number with a point to one without, and neither is zero. Only an absolute move finds an axis again.
 - There's no cut while G2 or G3 is in effect.
-- After M0, M1 or M6 with the spindle running, there's no cut until M3, M4 or M5. The coolant is taken to stay as it was.
+- After M0, M1 or M6 with the spindle running, there's no cut until M3, M4 or M5.
 - In a job that uses G43, there's no cut unless it's in effect, and has been stated since the last M6 or G28. `G43 H0` counts as G49.
-- The clearance height is the same under every work offset.
 - An opening goes to its Z first, and then to its X and Y.
 - Each section has the job's own `%` marks and O number, if any, and a comment with its section number.
 - Blank lines, spaces around a line and comments after the end are dropped. If any line ends in CR LF, every line written does.
