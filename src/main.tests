@@ -19,12 +19,18 @@ fn failure(exit_code: u8, message: Str) -> CommandResult {
   CommandResult { exit_code, stderr: "gcut: {message}\n" }
 }
 
+const wrote_two = "Wrote 2 sections. Review sheet.txt before you run any.\n"
+
+// The same pocket twice, so that the job can only be cut among the lines between them.
+fn two_pockets(start: Str, between: Str) -> Text {
+  pocket = "G1 Z-1. F100.\nX10. Y10.\nX20. Y10.\nX20. Y20.\nX10. Y20."
+  "{start}\n{pocket}\n{between}\n{pocket}\nM30\n"
+}
+
 test "writes numbered sections and a sheet" with scenarios {
   with_tool(() => {
-    expect run_command("{cut_in_two} --spin-up 2.") == CommandResult {
-      stdout: "Wrote 2 sections. Review sheet.txt before you run any.\n",
-      stderr: "gcut: warning: {feed_warning}",
-    }
+    expect run_command("{cut_in_two} --spin-up 2.")
+      == CommandResult { stdout: wrote_two, stderr: "gcut: warning: {feed_warning}" }
 
     expect read_file("out/section-001.nc") is some(first) and first.contains("(SECTION 1)")
     expect read_file("out/section-002.nc") is some(second) and second.contains("M3\nG4 P2.\n")
@@ -37,11 +43,29 @@ test "writes numbered sections and a sheet" with scenarios {
 test "a job with two tools is cut between them, and the sheet lists both" with scenarios {
   with_tool(() => {
     write_file("job.nc", bracket)
-    expect run_command("job.nc -o out -m 400 -c 10mm")
-      == CommandResult { stdout: "Wrote 2 sections. Review sheet.txt before you run any.\n" }
+    expect run_command("job.nc -o out -m 400 -c 10mm") == CommandResult { stdout: wrote_two }
     expect read_file("out/section-002.nc") is some(second)
       and second.contains("T1 M6\nG0 G43 H1 Z15.\nS5000\nX-3. Y5.\nT2\nF400.\nG28 G91 Z0.\n")
     expect read_file("out/sheet.txt") is some(review) and review.contains("Tools       T1, T2\n")
+  })
+}
+
+test "there's no cut at a Z with no point that may be below the clearance" with scenarios {
+  with_tool(() => {
+    write_file("job.nc", two_pockets("G21 G90\nG0 X0. Y0.", each("G0 Z1000", "G0 Z4999")))
+    refused = run_command("job.nc --out o --memory 125 --clearance 5mm")
+    expect refused.exit_code == 1 and refused.stdout == ""
+    expect read_file("o/section-001.nc") is none and read_file("o/sheet.txt") is none
+  })
+}
+
+test "a Z with no point that's clear both ways is restated as it was written" with scenarios {
+  with_tool(() => {
+    write_file("job.nc", two_pockets("G21 G90\nG0 X0. Y0.", "G0 Z5000"))
+    warned = run_command("job.nc --out o --memory 125 --clearance 5mm")
+    expect warned.exit_code == 0 and warned.stdout == wrote_two
+    expect warned.stderr.contains("decimal point")
+    expect read_file("o/section-002.nc") is some(second) and second.contains("\nG0 Z5000\n")
   })
 }
 
