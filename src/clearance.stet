@@ -20,15 +20,22 @@ pub Clearance is FromText {
   }
 }
 
-// Whether the tool is known to be at or above the clearance height.
+// Whether the tool is known to be at or above the clearance height, whether the controller reads a
+// number with no point as whole units or as steps.
 pub spec fn is_raised(state: Machine, clearance: Clearance) -> Bool {
   z = state.position.z else return false
   units = state.units else return false
-  match (units, clearance.units) {
-    (:inches, :millimeters) => z.value.units * 254 >= clearance.height.units * 10
-    (:millimeters, :inches) => z.value.units * 10 >= clearance.height.units * 254
-    else => z.value >= clearance.height
-  }
+  needed = clearance.height.units * unit_in_nanometers(clearance.units)
+  z.value.units * unit_in_nanometers(units) >= needed
+    and (z.has_point or z.value.units * step_in_nanometers(units) >= needed)
+}
+
+spec fn unit_in_nanometers(units: Units) -> Int {
+  if units == :inches { 25_400_000 } else { 1_000_000 }
+}
+
+spec fn step_in_nanometers(units: Units) -> Int {
+  if units == :inches { 2540 } else { 1000 }
 }
 
 // An inch is exactly 254 tenths of a millimeter, so comparing in these never rounds.
