@@ -4,7 +4,6 @@
 SPEC.md names no controller, so these are guesses for the owner to confirm.
 
 - **Is the subset the right one?** It's the common core of Fanuc-style milling code. Canned cycles, cutter compensation and subprograms count as unknown commands.
-- **Does the controller read `X10` as 10 units?** Some old ones read it as 10 of their smallest steps. We compare it with the clearance height as 10 units, restate it as it was written, and give a warning. On such a controller `Z1000` is 1mm, and yet we'd cut there with a clearance of 5mm. The alternative is never to cut at a Z that has no point.
 - **Is `T1 M6` harmless when tool 1 is already in the spindle?** Each opening restates the tool that way, with no trip home first. The sheet asks the machinist to confirm it.
 - **Does `M6 T3` load tool 3, even after `T2`?** We take it to. Some changers load the waiting tool 2 and get tool 3 ready, and there an opening would load the wrong tool. The alternative is to refuse such a line.
 - **Does one clearance height serve every work offset?** We take it to. An opening goes to its Z from wherever the machine stands, and then across, so `Z5.` under G54 may cross a taller part under G55. The alternatives are a height for each offset, or to refuse a job that has several.
@@ -14,7 +13,7 @@ SPEC.md names no controller, so these are guesses for the owner to confirm.
 - **Is memory counted in bytes of the file?** We count every byte of a section, including comments and line ends.
 
 ## Rules that must always hold
-1. The job is only cut where the tool is known to be at or above my clearance height.
+1. The job is only cut where the tool is known to be at or above my clearance height. Without `--whole-units`, that holds whether my controller reads a number with no point as whole units or as steps.
 2. Every section fits in the controller's memory, or the job is refused.
 3. Each of my cutting moves runs once, in order, with its exact endpoints and feed.
 4. A section needs nothing left over from the one before: it restates every setting that the job had made, and it ends by stopping the machine.

@@ -9,9 +9,10 @@ pub table Motion | code: Str | is_arc: Bool {
   anticlockwise  | "G3"      | true
 }
 
-pub table Units | code: Str | symbol: Str {
-  inches        | "G20"     | "in"
-  millimeters   | "G21"     | "mm"
+// A step is an old controller's smallest move, 0.0001in or 0.001mm.
+pub table Units | code: Str | symbol: Str | steps: u16 {
+  inches        | "G20"     | "in"        | 10_000
+  millimeters   | "G21"     | "mm"        | 1000
 }
 
 pub table Distance | code: Str {

@@ -5,7 +5,11 @@ import ./number { Amount, Number }
 
 // The lowest Z, in work coordinates, at which the tool clears everything on the table. It has its
 // own units, so that 0.2 inches can't be taken for 0.2 millimeters.
-pub data Clearance { height: Amount, units: Units }
+pub data Clearance {
+  height: Amount,
+  units: Units,
+  whole_units: Bool = false,  // the controller is known to read Z5 as Z5.0, and not as 5 steps
+}
 
 pub Clearance is Shown {
   fn text(self) -> Text { "{@height.text().without_trailing_zeros()}{@units.symbol}" }
@@ -20,14 +24,16 @@ pub Clearance is FromText {
   }
 }
 
-// Whether the tool is known to be at or above the clearance height, whether the controller reads a
-// number with no point as whole units or as steps.
+// Whether the tool is known to be at or above the clearance height, in each way that the controller
+// might read a number with no point: as whole units, or as steps.
 pub spec fn is_raised(state: Machine, clearance: Clearance) -> Bool {
   z = state.position.z else return false
   units = state.units else return false
   needed = clearance.height.units * unit_in_nanometers(clearance.units)
   z.value.units * unit_in_nanometers(units) >= needed
-    and (z.has_point or z.value.units * step_in_nanometers(units) >= needed)
+    and (z.has_point
+      or clearance.whole_units
+      or z.value.units * step_in_nanometers(units) >= needed)
 }
 
 spec fn unit_in_nanometers(units: Units) -> Int {
@@ -48,7 +54,12 @@ pub fn Clearance.is_met_by(self, state: Machine) -> Bool {
 
   z = state.position.z else return false
   units = state.units else return false
-  in_common_units(z.value, units) >= in_common_units(@height, @units)
+  height = in_common_units(z.value, units)
+  needed = in_common_units(@height, @units)
+  may_be_steps = not z.has_point and not @whole_units
+
+  // Steps are the lower reading above zero, but whole units are the lower one below it.
+  height >= needed and (not may_be_steps or height >= needed * units.steps)
 }
 
 // Why a job can't be cut at a place, even though Z is high enough there.

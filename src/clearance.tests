@@ -1,8 +1,8 @@
 import ./helpers { machine_after }
 
-fn allows_cut(height: Str, lines: Str) -> Bool {
+fn allows_cut(height: Str, lines: Str, whole_units: Bool = false) -> Bool {
   clearance = Clearance.read(height) else panic("the test's height is valid")
-  clearance.allows_cut(machine_after(lines), uses_lengths: false)
+  Clearance { ..clearance, whole_units }.allows_cut(machine_after(lines), uses_lengths: false)
 }
 
 fn obstacle_after(lines: Str) -> Obstacle? {
@@ -16,8 +16,25 @@ test "a clearance height needs its units" {
 }
 
 test "a cut may be at the clearance height, but not a hair below it" {
-  expect allows_cut("5mm", "G21 G90 G0 X0 Y0 Z{each("5", "5.000000001", "999999999")}")
+  expect allows_cut("5mm", "G21 G90 G0 X0 Y0 Z{each("5.", "5.000000001", "999999999")}")
   expect not allows_cut("5mm", "G21 G90 G0 X0 Y0 Z{each("4.999999999", "0", "-5")}")
+}
+
+test "a Z with no point has to be clear both ways, unless it's known to be in whole units" {
+  (height, units, lowest, lowest_if_whole) = each(
+    ("5mm", "G21", 5000, 5),
+    ("0.2in", "G21", 5080, 6),
+    ("0.2in", "G20", 2000, 1),
+    ("5mm", "G20", 1969, 1),
+    ("0mm", "G21", 0, 0),
+    ("-3mm", "G21", -3, -3),
+  )
+
+  start = "{units} G90 G0 X0 Y0"
+  expect allows_cut(height, "{start} Z{lowest}")
+  expect not allows_cut(height, "{start} Z{lowest - 1}")
+  expect allows_cut(height, "{start} Z{lowest_if_whole}", whole_units: true)
+  expect not allows_cut(height, "{start} Z{lowest_if_whole - 1}", whole_units: true)
 }
 
 test "inches and millimeters are compared exactly" {
@@ -28,11 +45,11 @@ test "inches and millimeters are compared exactly" {
 }
 
 test "a height that isn't known is never clear" {
-  expect not allows_cut("5mm", "G21 G90 G0 X0 Y0{each("", " Z9 / G43 H1", " Z9 / G28 Z9")}")
+  expect not allows_cut("5mm", "G21 G90 G0 X0 Y0{each("", " Z9. / G43 H1", " Z9. / G28 Z9.")}")
 }
 
 test "a clear place may still be one that can't be restated" {
-  start = "G21 G90 G0 G43 H1 X0 Y0 Z9 M3"
+  start = "G21 G90 G0 G43 H1 X0 Y0 Z9. M3"
   expect obstacle_after(start) is none
   expect obstacle_after("G21 G90 G0 X0 Z9") == :unknown_xy
   expect obstacle_after("{start} / M0") == :spin_in_doubt

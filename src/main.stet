@@ -21,7 +21,7 @@ claim before save(_, files) {
           read_source == source
             and cut_job == job
             and are_as_asked(settings, options)
-            and audit.passes(job, parts, options.clearance) returned true
+            and audit.passes(job, parts, settings.clearance) returned true
             and are_files_of(files, parts)
         }
       }
@@ -31,7 +31,9 @@ claim before save(_, files) {
 
 spec fn are_as_asked(settings: Settings, options: Options) -> Bool {
   settings.memory == options.memory
-    and settings.clearance == options.clearance
+    and settings.clearance.height == options.clearance.height
+    and settings.clearance.units == options.clearance.units
+    and settings.clearance.whole_units == options.whole_units
     and settings.spin_up == options.spin_up
 }
 
@@ -54,6 +56,7 @@ data Options {
   memory: Memory,        // the largest file that the controller holds
   clearance: Clearance,  // the lowest Z that clears everything, such as 5mm or 0.2in
   spin_up: Dwell?,       // add G4 with this P after restarting the spindle
+  whole_units: Bool,     // the controller reads Z5, with no point, as Z5.0
 }
 
 type Memory = Size where it >= 1
@@ -110,7 +113,7 @@ fn run(options: Options) {
 
   settings = Settings {
     memory: options.memory,
-    clearance: options.clearance,
+    clearance: Clearance { ..options.clearance, whole_units: options.whole_units },
     spin_up: options.spin_up,
   }
 

@@ -69,6 +69,16 @@ test "a Z with no point that's clear both ways is restated as it was written" wi
   })
 }
 
+test "with --whole-units, Z5 meets 5mm and gets no warning" with scenarios {
+  with_tool(() => {
+    write_file("job.nc", two_pockets("G21 G90\nG0 X0. Y0.", "G0 Z5"))
+    expect run_command("job.nc --out o --memory 125 --clearance 5mm --whole-units")
+      == CommandResult { stdout: wrote_two }
+    expect read_file("o/sheet.txt") is some(review) and review.contains("WARNINGS\n  None\n")
+    expect read_file("o/section-002.nc") is some(second) and second.contains("\nG0 Z5\n")
+  })
+}
+
 test "reads standard input" with scenarios {
   with_tool(() => {
     expect run_command("- -o out -m 999 -c 0.2in", input: two_slots).exit_code == 0

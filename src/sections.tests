@@ -3,7 +3,7 @@ import ./helpers { two_slots }
 import ./model { Arc, Habits, Mill, Setting, Setup, Step, job_of }
 
 fn settings_with(memory: Size) -> Settings {
-  Settings { memory, clearance: Clearance { height: 5, units: :millimeters } }
+  Settings { memory, clearance: Clearance { height: 5, units: :millimeters, whole_units: true } }
 }
 
 fn texts(source: Str, memory: Size) -> List<Text> {

@@ -6,7 +6,7 @@ import ./number { Exact }
 
 pub table Concern   | message: Str {
   feeds_while_clear | "a sideways feed is at or above the clearance height. If it cuts metal, that height is too low"
-  no_point          | "a coordinate has no decimal point. Heights were judged as if the controller reads Z5 as Z5.0"
+  no_point          | "a coordinate has no decimal point. Such a Z is only clear if it's clear as steps too, but a section's lowest Z takes Z5 for Z5.0"
   fine_step         | "an incremental move is finer than 0.001mm or 0.0001in. If the controller rounds it, an opening's position will be off"
   no_end            | "the job stops without M2 or M30. Check that the file is complete"
 }
@@ -46,7 +46,8 @@ fn applies(concern: Concern, job: Job, index: Size, clearance: Clearance) -> Boo
       and (motion.is_arc or (motion == :straight and goes_sideways(job, index)))
       and clearance.is_met_by(job.machine_at(index))
       and clearance.is_met_by(line.after)
-    :no_point => coordinates.any(axis => axis is some(at) and not at.has_point and at.value != 0)
+    :no_point => not clearance.whole_units
+      and coordinates.any(axis => axis is some(at) and not at.has_point and at.value != 0)
     :fine_step => line.after.distance == :incremental
       and line.after.units is some(units)
       and coordinates.any(axis => axis is some(step) and step.value % usual_resolution(units) != 0)

@@ -22,7 +22,7 @@ printf 'G21 G90 G0 X0 Y0 Z5\nG1 Z-1 F90 (ONE HOLE, DRILLED SLOWLY)\nZ5\nG0 X9\nG
 printf '(SECTION 2)\nG21\nG90\nG0 Z5\nX9 Y0\nF90\nG1 Z-1 (AND ANOTHER)\nG0 Z5\nM30\n' > expected
 mkdir empty
 for folder in new empty new-with-slash/; do
-  expect_exit 0 "$PROGRAM" job.nc --out $folder --memory 95 --clearance 5mm
+  expect_exit 0 "$PROGRAM" job.nc --out $folder --memory 95 --clearance 5mm --whole-units
   diff expected $folder/section-002.nc
 done
 
