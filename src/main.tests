@@ -55,7 +55,27 @@ test "there's no cut at a Z with no point that may be below the clearance" with 
     write_file("job.nc", two_pockets("G21 G90\nG0 X0. Y0.", each("G0 Z1000", "G0 Z4999")))
     refused = run_command("job.nc --out o --memory 125 --clearance 5mm")
     expect refused.exit_code == 1 and refused.stdout == ""
+    expect refused.stderr.contains("--whole-units allows a cut after line 8.")
     expect read_file("o/section-001.nc") is none and read_file("o/sheet.txt") is none
+  })
+}
+
+test "a refusal doesn't name --whole-units unless it allows a cut in those lines" with scenarios {
+  with_tool(() => {
+    start = "G21 G90\nG0 X0. Y0."
+    write_file(
+      "job.nc",
+      each(
+        two_pockets(start, "G0 Z4"),
+        two_pockets(start, "G55 G0 Z5"),
+        two_pockets("{start} Z5\nZ5.", "G0 Z4."),
+        two_pockets(start, "G0 Z4.").replace("M30", "Z5.\nZ5\nM30"),
+        two_pockets(start, "G0 Z4.").replace("M30", "Z5"),
+      ),
+    )
+
+    refused = run_command("job.nc --out o --memory 125 --clearance 5mm")
+    expect refused.stderr.contains("don't fit") and not refused.stderr.contains("--whole-units")
   })
 }
 

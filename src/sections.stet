@@ -107,6 +107,7 @@ pub fn cut(job: Job, settings: Settings) -> List<Section> {
       least_memory: least_memory(job, starts),
       near_miss: near_miss(job, stuck, settings.clearance),
       mixed_line: mixed_line(job, stuck),
+      whole_units_line: whole_units_line(job, stuck, settings.clearance),
     }
   }
 }
@@ -222,6 +223,7 @@ pub data TooLarge {
   least_memory: Size,
   near_miss: NearMiss?,
   mixed_line: Int?,
+  whole_units_line: Int?,
 }
 
 // A line after which Z is high enough, but something else prevents a cut.
@@ -237,6 +239,10 @@ pub TooLarge is Shown {
 
     if @mixed_line is some(line) {
       message += " Line {line} loses the position, as it adds numbers with and without a point."
+    }
+
+    if @whole_units_line is some(line) {
+      message += " If the controller reads Z5 as Z5.0, --whole-units allows a cut after line {line}."
     }
 
     "{message} The job needs a memory of at least {@least_memory} bytes."
@@ -282,4 +288,12 @@ fn mixed_line(job: Job, stuck: Stuck) -> Int? {
   }
 
   none
+}
+
+// The first of the lines after which --whole-units would allow a cut.
+fn whole_units_line(job: Job, stuck: Stuck, clearance: Clearance) -> Int? {
+  uses_lengths = job.uses_tool_lengths()
+  with_flag = Clearance { ..clearance, whole_units: true }
+  lines = job.lines[stuck.from..stuck.to - 1]
+  lines.first_where(line => with_flag.allows_cut(line.after, uses_lengths))?.number
 }
