@@ -99,6 +99,23 @@ test "with --whole-units, Z5 meets 5mm and gets no warning" with scenarios {
   })
 }
 
+test "if the job sends Z home, so does an opening before it changes tools" with scenarios {
+  with_tool(() => {
+    write_file("job.nc", two_pockets("G21 G90\nG91 G28 Z0.\nT1 M6\nG90 G0 X0. Y0.", "G0 Z5."))
+    expect run_command("job.nc --out o --memory 150 --clearance 5mm")
+      == CommandResult { stdout: wrote_two }
+    expect read_file("o/section-002.nc") is some(second)
+      and second.starts_with(
+        "(SECTION 2)\nG21\nG91 G28 Z0.\nG90\nT1 M6\nG0 Z5.\nX10. Y20.\nF100.\n"
+      )
+
+    review = read_file("o/sheet.txt") else panic("the sheet was saved")
+    expect review.contains("  G91 G28 Z0.\n") and review.count("Lowest Z    Z-1.\n") == 2
+    expect review.contains("[ ] M6 is safe with that tool already in the spindle.\n")
+    expect not review.contains("where a section ends")
+  })
+}
+
 test "reads standard input" with scenarios {
   with_tool(() => {
     expect run_command("- -o out -m 999 -c 0.2in", input: two_slots).exit_code == 0
