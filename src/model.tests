@@ -15,6 +15,7 @@ const inch = 254_000
 pub type Point = [Int; 3]
 
 const home: Point = [900 * millimeter, 800 * millimeter, 700 * millimeter]
+const over_the_table: Point = [300 * millimeter, 200 * millimeter, 400 * millimeter]
 
 // What stays in effect from line to line, and what another program might leave it as.
 pub table Mode | left_over: Str {
@@ -45,6 +46,9 @@ pub data Move {
   coolant: Set<Text>,
 }
 
+// What a G28 does.
+pub data Trip { from: Point, via: Point, to: Point }
+
 pub data Mill {
   habits: Habits,
   at: Point = home,
@@ -53,7 +57,12 @@ pub data Mill {
   coolant: Set<Text> = Set(),
   has_ended: Bool = false,
   has_used_lengths: Bool = false,
+  has_sent_z_home: Bool = false,
   moves: List<Move> = [],
+
+  // The G28s of the added lines, and whether Z was at home for each of their M6s.
+  added_trips: List<Trip> = [],
+  added_changes_at_home: List<Bool> = [],
 
   // The M3, M4 and P words of the added lines, in order.
   spin_ups: List<Text> = [],
@@ -87,10 +96,10 @@ pub fn Mill.tip(self) -> Point {
   [@at[0] - origin, @at[1] - origin, @at[2] - origin - @length()]
 }
 
-// Between two sections, someone sends the machine home and runs another program on it, which
+// Between two sections, someone runs another program, which leaves the spindle over the table and
 // changes every mode that the job had stated.
 pub fn Mill.disturb(edit self) {
-  @at = home
+  @at = over_the_table
   @has_ended = false
   for mode, word in copy @modes {
     @modes[mode] = match word {
@@ -110,6 +119,7 @@ pub fn Mill.run(edit self, program: Str) {
 
 fn Mill.run_line(edit self, words: [Str]) {
   var label: Text? = none, targets: [Int?; 3] = [none, none, none], arc = List<Text>()
+  from = @at
   for word in words {
     match word[0] {
       'N' => label = word
@@ -124,13 +134,21 @@ fn Mill.run_line(edit self, words: [Str]) {
     }
 
     if label is none and (word is "M3" | "M4" or word[0] == 'P') { @spin_ups.push(word) }
+    if label is none and word == "M6" { @added_changes_at_home.push(from[2] == home[2]) }
   }
 
   @has_used_lengths = @has_used_lengths or @length() != 0
 
   // G28 goes home by way of the point that it names.
   if not arc.is_empty() or targets.any(target => target is not none) { @move(label, targets, arc) }
-  if words.has("G28") { @go_home(targets.map(target => target is not none)) }
+  if not words.has("G28") { return }
+  via = @at
+  @go_home(targets.map(target => target is not none))
+  @has_sent_z_home = @has_sent_z_home or targets[2] is not none
+  if label is none {
+    _ = @moves.pop()  // It's kept as part of the trip.
+    @added_trips.push(Trip { from, via, to: @at })
+  }
 }
 
 fn Mill.run_code(edit self, code: Str) {

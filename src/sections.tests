@@ -135,6 +135,14 @@ fn expect_same_moves(source: Str, sections: [Section], habits: Habits, waits: Bo
     expect added.modes.get(:motion) == "G0" and added.tip_height >= 5 * whole.unit()
     expect added.from[2] == added.to[2] or added.from[..2] == added.to[..2]
   }
+
+  // Z is at home for every added tool change, by a trip straight up, just if the job ever sends it.
+  changes = in_pieces.added_changes_at_home
+  expect changes.all(is_at_home => is_at_home == whole.has_sent_z_home)
+  expect in_pieces.added_trips.size == changes.count(is_at_home => is_at_home)
+  for trip in in_pieces.added_trips {
+    expect trip.via == trip.from and trip.to[..2] == trip.from[..2]
+  }
 }
 
 test "a model mill makes the same moves from the sections as from the job" (
