@@ -4,7 +4,6 @@
 SPEC.md names no controller, so these are guesses for the owner to confirm.
 
 - **Is the subset the right one?** It's the common core of Fanuc-style milling code. Canned cycles, cutter compensation and subprograms count as unknown commands.
-- **Is `T1 M6` harmless when tool 1 is already in the spindle?** Each opening restates the tool that way, with no trip home first. The sheet asks the machinist to confirm it.
 - **Does `M6 T3` load tool 3, even after `T2`?** We take it to. Some changers load the waiting tool 2 and get tool 3 ready, and there an opening would load the wrong tool. The alternative is to refuse such a line.
 - **Does one clearance height serve every work offset?** We take it to. An opening goes to its Z from wherever the machine stands, and then across, so `Z5.` under G54 may cross a taller part under G55. The alternatives are a height for each offset, or to refuse a job that has several.
 - **Does the coolant keep running through M0, M1 and M6?** We take it to, so an opening may turn on coolant that the controller would have left off. The alternative is no cut until M7, M8 or M9.
@@ -19,6 +18,7 @@ SPEC.md names no controller, so these are guesses for the owner to confirm.
 4. A section needs nothing left over from the one before: it restates every setting that the job had made, and it ends by stopping the machine.
 5. A command that the program doesn't know blocks the conversion.
 6. I get all of a job's sections or none, and never a mix with those of another run.
+7. If my job ever sends Z home, no opening changes tools before sending Z home. That trip goes straight up, and is an opening's only move besides its return to the cut.
 
 ## Other rules
 - A job is refused if it moves before stating its units, G90 or G91, and a motion code, or if it cuts with no feed rate. G28 needs none of those.

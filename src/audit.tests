@@ -3,14 +3,15 @@ import ./sections { Settings, cut }
 
 const five_mm = Clearance { height: 5, units: :millimeters }
 
-fn two_sections() -> List<Section> {
-  cut(Job.read(two_slots), Settings { memory: 200, clearance: five_mm })
+fn two_sections(source: Str = two_slots) -> List<Section> {
+  cut(Job.read(source), Settings { memory: 200, clearance: five_mm })
 }
 
-fn passes_after_replacing(index: Size, right: Str, wrong: Str) -> Bool {
-  var sections = two_sections()
+fn passes_after_replacing(index: Size, right: Str, wrong: Str, source: Str = two_slots) -> Bool {
+  var sections = two_sections(source)
   sections[index].bytes = sections[index].bytes.replace(right, wrong)
-  passes(Job.read(two_slots), sections, five_mm)
+  sections[index].opening = sections[index].opening.replace(right, wrong)
+  passes(Job.read(source), sections, five_mm)
 }
 
 test "the real sections pass" { expect passes(Job.read(two_slots), two_sections(), five_mm) }
@@ -42,6 +43,25 @@ test "a closing that moves or doesn't end is caught" {
 test "a trip home that was added is caught" {
   expect not passes_after_replacing(1, "G90 G54", "G90 G54 G28 Z0")
   expect not passes_after_replacing(0, "M9", "G28 X0")
+}
+
+test "a trip straight up is caught too, if the job never goes home" {
+  expect not passes_after_replacing(1, "G90 G54", "G91 G28 Z0.\nG90 G54")
+}
+
+test "in a job that goes home, an opening that doesn't go straight there before M6 is caught" {
+  source = two_slots.replace("G0 Z25.", "G28 Z9.")
+  expect passes_after_replacing(1, "M6", "M6", source)
+  (right, wrong) = each(
+    ("G91 G28 Z0.\n", ""),
+    ("G91 G28 Z0.", "G90 G28 Z0."),
+    ("G91 G28 Z0.", "G91 G28 Z-1."),
+    ("G91 G28 Z0.", "G91 G28 X0. Z0."),
+    ("G91 G28 Z0.", "G91 G28 Z0.\nG28 Z0."),
+    ("G91 G28 Z0.\nG90 G54\nT1 M6", "T1 M6\nG91 G28 Z0.\nG90 G54"),
+  )
+
+  expect not passes_after_replacing(1, right, wrong, source)
 }
 
 test "a section that can't be read, or is cut short, is caught" {

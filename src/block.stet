@@ -54,6 +54,8 @@ pub data Axes { x: Number? = none, y: Number? = none, z: Number? = none }
 
 pub fn Axes.is_empty(self) -> Bool { @x is none and @y is none and @z is none }
 
+pub fn Axes.is_only_z_zero(self) -> Bool { @x is none and @y is none and @z?.value == 0 }
+
 pub data Block {
   basics: Basics = Basics {},
   units: Units? = none,

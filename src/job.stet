@@ -8,6 +8,8 @@ pub data Line {
   end: Size,    // in the job's body
   axes: Axes,   // as they were written
   is_move: Bool,
+  goes_home: Bool,
+  changes_tool: Bool,
   after: Machine,
 
   // The line and what it was read as. Only the claims see these, so they take no memory.
@@ -47,6 +49,8 @@ pub type Job {
       and line.after.is_coherent()
       and line.axes == line.block.axes
       and line.is_move == line.block.is_move()
+      and line.goes_home == line.block.goes_home
+      and line.changes_tool == line.block.changes_tool
   }
 
 spec fn is_name(line: [u8]) -> Bool { words_from(line, 0) is some([word]) and word.letter == 'O' }
@@ -82,6 +86,10 @@ pub fn Job.has_end(self) -> Bool {
 }
 
 pub fn Job.uses_tool_lengths(self) -> Bool { @lines.any(line => line.after.has_tool_length()) }
+
+pub fn Job.sends_z_home(self) -> Bool {
+  @lines.any(line => line.goes_home and line.axes.z is not none)
+}
 
 pub type BadJob = bad_line(number: Int, reason: Text) | no_commands
 
@@ -231,6 +239,8 @@ fn Job.push(edit self, number: Int, line: [u8], block: Block) {
     end: @body.size,
     axes: block.axes,
     is_move: block.is_move(),
+    goes_home: block.goes_home,
+    changes_tool: block.changes_tool,
     after,
     text: proof_only(line),
     block: proof_only(block),

@@ -1,22 +1,46 @@
 // The lines that bring a freshly reset machine to the state that a section inherits.
 import ./block { Axes, Block }
 import ./clearance { can_resume }
+import ./job { Job }
 import ./machine { Machine }
 import ./number { Number }
+
+// What all of a job's openings have in common.
+pub data Style {
+  spin_up: Number? = none,  // the P of a G4 that waits for the spindle
+  homes_z: Bool = false,    // before a tool change
+}
+
+pub fn Style.of(job: Job, spin_up: Number?) -> Style {
+  claim result.spin_up == spin_up
+  claim result.homes_z
+    == any line in job.lines { line.block.goes_home and line.block.axes.z is not none }
+
+  Style { spin_up, homes_z: job.sends_z_home() }
+}
+
+// G28 goes by way of the point that it names, so without G91 this would go down to Z0 first.
+const z_home = Block {
+  distance: :incremental,
+  goes_home: true,
+  axes: Axes { z: Number { value: 0, has_point: true } },
+}
 
 // The order matters. The tool is loaded while the spindle is still, and reaches its height before
 // it moves sideways. Old controllers want their units on a line alone, and one M code to a line.
 // The coolant is off and the spindle still after the last section, so neither is stopped here.
-fn blocks(state: Machine, spin_up: Number?) -> [Block; 12] {
+fn blocks(state: Machine, style: Style) -> [Block; 13] {
+  has_tool = state.tool is not none
   is_spinning = state.spin != :stopped
   [
     Block { units: state.units },
     Block { basics: state.basics },
+    if has_tool and style.homes_z { z_home } else { Block {} },
     Block { distance: :absolute, work_offset: state.work_offset },
-    Block { tool: state.tool, changes_tool: state.tool is not none },
+    Block { tool: state.tool, changes_tool: has_tool },
     Block { motion: :rapid, tool_length: state.tool_length, axes: Axes { z: state.position.z } },
     Block { speed: state.speed, spin: if is_spinning { state.spin } else { none } },
-    Block { dwell: if is_spinning { spin_up } else { none } },
+    Block { dwell: if is_spinning { style.spin_up } else { none } },
     Block { axes: Axes { x: state.position.x, y: state.position.y } },
     Block { coolant: if state.mist { :mist } else { none } },
     Block { coolant: if state.flood { :flood } else { none } },
@@ -30,8 +54,9 @@ fn blocks(state: Machine, spin_up: Number?) -> [Block; 12] {
 }
 
 // Wherever a cut is allowed, its opening takes a machine that knows nothing to exactly the state
-// that the job had reached. Its only moves are rapids: to the job's height, and then across at it.
-pub fn restores_state(state: Machine, spin_up: Number?) -> Bool {
+// that the job had reached. Apart from G28, which `changes_tool_safely` covers, its only moves are
+// rapids: to the job's height, and then across at it.
+pub fn restores_state(state: Machine, style: Style) -> Bool {
   claim if state.is_coherent()
       and state.position.z is not none
       and can_resume(state, uses_lengths: false) {
@@ -39,28 +64,50 @@ pub fn restores_state(state: Machine, spin_up: Number?) -> Bool {
   }
 
   var fresh = Machine {}
-  for block in blocks(state, spin_up) {
+  for block in blocks(state, style) {
     was_raised = fresh.position.z == state.position.z
     fresh = fresh.after(block)
     is_safe_move = fresh.motion == :rapid
       and fresh.position.z == state.position.z
       and (was_raised or (block.axes.x is none and block.axes.y is none))
-    if block.goes_home or (block.is_move() and not is_safe_move) { return false }
+    if block.is_move() and not is_safe_move { return false }
   }
 
   fresh == state
 }
 
-// `spin_up` is the P of a G4 that waits for the spindle.
-pub fn opening_text(state: Machine, spin_up: Number?, newline: Str) -> Text {
-  opening_lines(state, spin_up).join(newline) + newline
+// In a job that sends Z home, an opening only changes tools with Z at home. It goes there once for
+// the change, and straight up. No other opening has a G28.
+pub fn changes_tool_safely(state: Machine, style: Style) -> Bool {
+  claim result
+
+  var is_home = false, trips = 0, changes = 0
+  for block in blocks(state, style) {
+    if block.goes_home {
+      if block.distance != :incremental or not block.axes.is_only_z_zero() { return false }
+      trips += 1
+    }
+
+    if block.changes_tool {
+      if style.homes_z and (not is_home or block.is_move()) { return false }
+      changes += 1
+    }
+
+    is_home = block.goes_home or (is_home and not block.is_move())
+  }
+
+  changes <= 1 and trips == (if style.homes_z { changes } else { 0 })
 }
 
-fn opening_lines(state: Machine, spin_up: Number?) -> List<Text> {
-  blocks(state, spin_up).map(block => spelled(block)).filter(line => not line.is_empty())
+pub fn opening_text(state: Machine, style: Style, newline: Str) -> Text {
+  opening_lines(state, style).join(newline) + newline
 }
 
-// Writes the words that an opening uses, which don't include arcs, G28 or stops.
+fn opening_lines(state: Machine, style: Style) -> List<Text> {
+  blocks(state, style).map(block => spelled(block)).filter(line => not line.is_empty())
+}
+
+// Writes the words that an opening uses, which don't include arcs or stops.
 fn spelled(block: Block) -> Text {
   var words = List<Text>()
   if block.units is some(units) { words.push(units.code) }
@@ -71,6 +118,7 @@ fn spelled(block: Block) -> Text {
   if block.distance is some(distance) { words.push(distance.code) }
   if block.work_offset is some(code) { words.push("G{code}") }
   if block.motion is some(motion) { words.push(motion.code) }
+  if block.goes_home { words.push("G28") }
   if block.tool_length is some(length) { words.push("{length}") }
   if block.axes.x is some(x) { words.push("X{x}") }
   if block.axes.y is some(y) { words.push("Y{y}") }

@@ -1,7 +1,8 @@
 import ./helpers { machine_after }
 
 fn opening_after(job: Str, spin_up: Str = "") -> Text {
-  opening_lines(machine_after(job), Number.parse(spin_up)).join(" / ")
+  style = Style.of(Job.read(job.replace(" / ", "\n")), Number.parse(spin_up))
+  opening_lines(machine_after(job), style).join(" / ")
 }
 
 const every_setting = "G20 G90 G17 G40 G80 G94 G55 / T3 M6 / T4 / S900 M4 M7 / M8"
@@ -22,6 +23,14 @@ test "an opening only starts and waits for a spindle that was running" {
     == "G21 / G90 / G0 Z3 / S900 M3 / G4 P2. / X1 Y2"
   expect opening_after("G21 G90 G0 G49 X1 Y2 Z3 S900 M3 / M5", spin_up: "2.")
     == "G21 / G90 / G0 G49 Z3 / S900 / X1 Y2"
+}
+
+test "an opening only goes home if it changes tools, and the job has a G28 that names Z" {
+  rise = "G21 G90 G0 X1 Y2 Z3"
+  expect opening_after("G17 G54 T1 M6 / {each("G28 Z9", "G91 G28 X0 Z0")} / {rise}")
+    == "G21 / G17 / G91 G28 Z0. / G90 G54 / T1 M6 / G0 Z3 / X1 Y2"
+  expect opening_after("T1 M6 / G28 X0 Y0 / {rise}") == "G21 / G90 / T1 M6 / G0 Z3 / X1 Y2"
+  expect opening_after("T1 / G28 Z0 / {rise}") == "G21 / G90 / G0 Z3 / X1 Y2 / T1"
 }
 
 test "running an opening brings back the state that it was written from" {

@@ -2,7 +2,7 @@
 import ./clearance { Clearance, Obstacle, can_resume, is_raised, obstacle }
 import ./job { Job }
 import ./number { Number }
-import ./opening { opening_text, restores_state }
+import ./opening { Style, changes_tool_safely, opening_text, restores_state }
 
 pub data Settings { memory: Size, clearance: Clearance, spin_up: Number? = none }
 
@@ -86,14 +86,17 @@ pub fn cut(job: Job, settings: Settings) -> List<Section> {
   }
 
   // Each opening is written from the state at its cut, and its commands bring that state back.
+  // It changes tools in the way that the job does.
   claim if succeeds {
+    style = Style.of(job, settings.spin_up)
     every section in result {
       if section.from == 0 {
         section.opening == ""
       } else {
         state = job.machine_at(section.from)
-        section.opening == opening_text(state, settings.spin_up, job.newline)
-          and restores_state(state, settings.spin_up)
+        section.opening == opening_text(state, style, job.newline)
+          and restores_state(state, style)
+          and changes_tool_safely(state, style)
       }
     }
   }
@@ -116,8 +119,11 @@ fn find_starts(job: Job, settings: Settings) -> List<Start> {
   claim result.size > 0 and result[0].place == 0 and result[0].opening == ""
   claim every i in 1..result.size {
     may_cut_at(job, result[i].place, settings.clearance)
-      and result[i].opening
-        == opening_text(job.machine_at(result[i].place), settings.spin_up, job.newline)
+      and result[i].opening == opening_text(
+        job.machine_at(result[i].place),
+        Style.of(job, settings.spin_up),
+        job.newline,
+      )
   }
 
   // No place that allows a cut is overlooked.
@@ -128,11 +134,12 @@ fn find_starts(job: Job, settings: Settings) -> List<Start> {
   }
 
   uses_lengths = job.uses_tool_lengths()
+  style = Style.of(job, settings.spin_up)
   var starts: List<Start> = [Start { place: 0, opening: "" }]
   for place in 1..job.lines.size {
     state = job.machine_at(place)
     if settings.clearance.allows_cut(state, uses_lengths) {
-      starts.push(Start { place, opening: opening_text(state, settings.spin_up, job.newline) })
+      starts.push(Start { place, opening: opening_text(state, style, job.newline) })
     }
   }
 

@@ -53,7 +53,13 @@ fn checklist(job: Job, sections: [Section], settings: Settings) -> Text {
   }
 
   if inherited.any(state => state.tool is not none) {
-    checks.push("M6 is safe where a section ends, and with that tool already in the spindle.")
+    checks.push(
+      if job.sends_z_home() {
+        "M6 is safe with that tool already in the spindle."
+      } else {
+        "M6 is safe where a section ends, and with that tool already in the spindle."
+      }
+    )
   }
 
   if inherited.any(state => state.spin != :stopped) {
