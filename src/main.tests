@@ -131,6 +131,19 @@ test "an unknown command blocks conversion, even on the last line" with scenario
   })
 }
 
+test "a plunge by a macro can't hide behind a semicolon" with scenarios {
+  with_tool(() => {
+    write_file("job.nc", "G21 G90; up and away\nG0 X0. Y0.; (PASS 2)\nG0 Z5.;G1 Z#1\nM30\n")
+    expect run_command("job.nc --out o --memory 500 --clearance 5mm") == failure(
+      1,
+      "line 3: a digit follows a semicolon, where some controllers would run it as a command."
+        + " Put comments in ( )",
+    )
+
+    expect read_file("o/section-001.nc") is none and read_file("o/sheet.txt") is none
+  })
+}
+
 test "a job that can't fit is refused, and nothing is written" with scenarios {
   with_tool(() => {
     whole_size = two_slots.size + "(SECTION 1)\n".size
