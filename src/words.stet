@@ -31,13 +31,13 @@ const blanks = ascii_set(" \t")
 const number_characters = ascii_set("+-.0123456789")
 
 // The words of a line from `at` on. It's none if, before any semicolon, there's anything but words,
-// blanks and comments.
+// blanks and comments, or if what follows one could hold a command.
 pub spec fn words_from(line: [u8], at: Int) -> [Word]? {
   decreases line.size - at
 
   byte = line.get(at) else return []
   match byte {
-    ';' => []
+    ';' => if encloses_every_digit(line[at + 1..]) { [] } else { none }
     ' ' | '\t' => words_from(line, at + 1)
     '(' => words_from(line, at + 1 + try line[at..].find(')'))
     'A'..='Z' | 'a'..='z' => {
@@ -48,6 +48,20 @@ pub spec fn words_from(line: [u8], at: Int) -> [Word]? {
     }
     else => none
   }
+}
+
+// Every command has a digit, and no controller runs what's between a ( and the next ).
+spec fn encloses_every_digit(text: [u8]) -> Bool {
+  every at, byte in text {
+    if byte is '0'..='9' {
+      is_open_at(text, at) and any close in at..text.size { text[close] == ')' }
+    }
+  }
+}
+
+spec fn is_open_at(text: [u8], at: Int) -> Bool {
+  previous = text.get(at - 1) else return false
+  previous == '(' or (previous != ')' and is_open_at(text, at - 1))
 }
 
 fn number_in(digits: [u8]) -> Number? { Number.parse(digits.utf8_lossy()) }
