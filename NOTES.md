@@ -8,7 +8,6 @@ SPEC.md names no controller, so these are guesses for the owner to confirm.
 - **Does one clearance height serve every work offset?** We take it to. An opening goes to its Z from wherever the machine stands, and then across, so `Z5.` under G54 may cross a taller part under G55. The alternatives are a height for each offset, or to refuse a job that has several.
 - **Does the coolant keep running through M0, M1 and M6?** We take it to, so an opening may turn on coolant that the controller would have left off. The alternative is no cut until M7, M8 or M9.
 - **Does the controller round an incremental move such as `X0.0004`?** We add those up exactly, and give a warning. If it rounds each one, an opening's position is off by the total. The alternative is no cut until an absolute move.
-- **Does a semicolon begin a comment?** Some controllers end a block there, and run what follows. So we refuse `; G1 Z-5`, though it may only be commented out. What doesn't read as words is taken for a comment, even a macro such as `; G1 Z#1`. If the controller runs those, we should refuse all text after a semicolon. If it never does, we could accept it all.
 - **Is memory counted in bytes of the file?** We count every byte of a section, including comments and line ends.
 
 ## Rules that must always hold
@@ -23,7 +22,7 @@ SPEC.md names no controller, so these are guesses for the owner to confirm.
 ## Other rules
 - A job is refused if it moves before stating its units, G90 or G91, and a motion code, or if it cuts with no feed rate. G28 needs none of those.
 - A job is refused if it changes units, has M6 with no new T, or has commands after M2, M30 or a closing `%`.
-- A line is refused if two of its words contradict each other, or if it has commands after a semicolon. What follows any of its semicolons counts as commands if it reads as words, up to the next one, with or without a `/` before them.
+- A line is refused if two of its words contradict each other. Parentheses don't nest, before or after a semicolon: a comment ends at its first `)`.
 - A number may have 9 digits on each side of its point, and is never rounded. An arc's geometry isn't checked.
 - A cut needs X, Y and Z to be known. M6 and a new work offset lose all three, G28 loses those that it names, and a new G43 or G49 loses Z. An incremental move loses its axis if it adds a number with a point to one without, and neither is zero. Only an absolute move finds an axis again.
 - There's no cut while G2 or G3 is in effect.

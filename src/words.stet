@@ -7,11 +7,7 @@ pub Word is Shown {
   fn text(self) -> Text { "{Char(@letter)}{@number}" }
 }
 
-pub type Unreadable =
-  | stray(u8)
-  | bad_number(letter: u8)
-  | unclosed_comment
-  | commands_after_semicolon
+pub type Unreadable = stray(u8) | bad_number(letter: u8) | unclosed_comment | digit_after_semicolon
 
 pub Unreadable is Shown {
   fn text(self) -> Text {
@@ -21,8 +17,9 @@ pub Unreadable is Shown {
       :bad_number(letter) =>
         "{Char(letter)} needs a number with at most 9 digits on each side of its point"
       :unclosed_comment => "a comment has no closing parenthesis"
-      :commands_after_semicolon =>
-        "commands follow a semicolon, and some controllers would run them but others wouldn't"
+      :digit_after_semicolon =>
+        "a digit follows a semicolon, where some controllers would run it as a command."
+          + " Put comments in ( )"
     }
   }
 }
@@ -74,31 +71,11 @@ pub fn split(line: [u8]) -> List<Word> {
     fail Unreadable.stray(control)
   }
 
-  (words, comment) = split_to_semicolon(line)
-  if looks_like_commands(comment) { fail Unreadable.commands_after_semicolon }
-  words
+  read_words(line)
 }
 
-// A semicolon begins a comment on some controllers, and ends a block on others. Those would run
-// what follows a later semicolon too.
-fn looks_like_commands(comment: [u8]) -> Bool {
-  for at in 0..comment.size {
-    if (at == 0 or comment[at - 1] == ';') and begins_with_block(comment[at..]) { return true }
-  }
-
-  false
-}
-
-// A block that begins with a slash is run unless the machinist chooses to skip it.
-fn begins_with_block(text: [u8]) -> Bool {
-  block = text.trim_start().strip_prefix("/") else text
-  (words, _) = split_to_semicolon(block) catch _ { return false }
-  not words.is_empty()
-}
-
-// Returns the words before the first semicolon that's outside parentheses, and what follows it.
-fn split_to_semicolon(line: [u8]) -> (List<Word>, [u8]) {
-  claim if succeeds { words_from(line, 0) == result.0 }
+fn read_words(line: [u8]) -> List<Word> {
+  claim if succeeds { words_from(line, 0) == result }
   claim if fails { words_from(line, 0) is none }
 
   var words = List<Word>(), at = 0
@@ -109,7 +86,12 @@ fn split_to_semicolon(line: [u8]) -> (List<Word>, [u8]) {
     }
 
     byte = line[at]
-    if byte == ';' { return (words, line[at + 1..]) }
+    if byte == ';' {
+      // A semicolon begins a comment on some controllers, but others run what follows it.
+      if has_bare_digit(line[at + 1..]) { fail Unreadable.digit_after_semicolon }
+      return words
+    }
+
     if blanks.has(byte) {
       at += 1
     } else if byte == '(' {
@@ -125,5 +107,22 @@ fn split_to_semicolon(line: [u8]) -> (List<Word>, [u8]) {
     }
   }
 
-  (words, line[at..])
+  words
+}
+
+// Whether there's a digit that isn't inside a closed ( ).
+fn has_bare_digit(text: [u8]) -> Bool {
+  claim result == not encloses_every_digit(text)
+
+  last_close = text.find_last(')')
+  var is_open = false
+  for at, byte in text {
+    invariant is_open == is_open_at(text, at)
+
+    will_close = last_close is some(close) and at < close
+    if byte.is_digit() and not (is_open and will_close) { return true }
+    if byte is '(' | ')' { is_open = byte == '(' }
+  }
+
+  false
 }

@@ -8,7 +8,7 @@ test "words may be packed, spaced or in lower case" {
 
 test "comments are skipped" {
   expect spelled("G0 (not Z-5; yet) Z5 ; lift (a little") == "G0 Z5"
-  expect spelled("; G1 is next") == ""
+  expect spelled("; up and away") == ""
   expect spelled("G0 Z5;") == "G0 Z5"
   expect spelled(concat(["T1 (", [0xd8], "6)"])) == "T1"
 }
@@ -23,39 +23,47 @@ test "anything else is refused" {
   expect split("G0 X") fails :bad_number('X')
   expect split("G0 x1.2.3") fails :bad_number('X')
   expect split("G0 (lift") fails :unclosed_comment
-  expect split("G0 X1; G1 Z-5;") fails :commands_after_semicolon
+  expect split("G0 X1; G1 Z-5;") fails :digit_after_semicolon
 }
 
 test "commands can't hide behind a second semicolon" {
   between = each("", " ", " (plunge)", " (a; b)", " now plunge")
-  expect split("G0 Z5;{between}; G1 Z-5") fails :commands_after_semicolon
+  expect split("G0 Z5;{between}; G1 Z-5") fails :digit_after_semicolon
   expect spelled("G0 Z5;{between}; and rest;") == "G0 Z5"
 }
 
 test "a plunge can't hide behind a line's first semicolon, or behind a slash" {
   line = each(";G1 Z-5", "(plunge); G1 Z-5", "G0 Z5;/G1 Z-5")
-  expect split(line) fails :commands_after_semicolon
+  expect split(line) fails :digit_after_semicolon
 }
 
-// What may stand between semicolons, and whether a controller that ends blocks there would act on
-// it.
-table Part | text: Str          | acts: Bool {
+test "a digit after a semicolon has to be inside parentheses that are closed" {
+  expect spelled("Z5;{each(" (PASS 2)", "(1)(2) (", " ) (a; (2)", " pass ² or ٢")}") == "Z5"
+  expect spelled("(a;) Z5") == "Z5"
+  bare = each(" pass 2", "0", "9", " (pass 2", " 2)", "(1) 2 (3)", "(1) (2", "(a (b) 2)")
+  expect split("Z5;{bare}") fails :digit_after_semicolon
+}
+
+// What may stand between semicolons, and whether it has a digit outside parentheses.
+table Part | text: Str          | has_digit: Bool {
   empty    | ""                 | false
   blank    | " "                | false
   comment  | "(up; not Z-5)"    | false
-  prose    | " T1 is a drill"   | false
+  prose    | " now a drill"     | false
   slash    | "/ or not"         | false
+  numbered | " T1 is a drill"   | true
+  by_macro | "G1 Z#1"           | true
   plunge   | "G1 Z-5."          | true
   remarked | " (go) z-5 (down)" | true
   unknown  | "G81 Q2"           | true
   optional | " /G1 Z-5."        | true
 }
 
-test "a line is accepted just if it does the same whatever a semicolon means" (parts: List<Part>) {
+test "a line is accepted just if no bare digit follows a semicolon" (parts: List<Part>) {
   first = each("", "(start)", "N5", "G0 Z5")
   line = first + parts.map(part => ";{part.text}").join("")
-  if parts.any(part => part.acts) {
-    expect split(line) fails :commands_after_semicolon
+  if parts.any(part => part.has_digit) {
+    expect split(line) fails :digit_after_semicolon
   } else {
     expect split(line) == split(first)
   }
