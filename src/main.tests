@@ -116,6 +116,29 @@ test "if the job sends Z home, so does an opening before it changes tools" with 
   })
 }
 
+test "if the job has M6 with no T, an opening chooses its tool on the line before" with scenarios {
+  with_tool(() => {
+    write_file("job.nc", two_pockets("G21 G90\nT1\nM6\nT2\nG0 X0. Y0.", "G0 Z5."))
+    expect run_command("job.nc --out o --memory 140 --clearance 5mm")
+      == CommandResult { stdout: wrote_two }
+    expect read_file("o/section-002.nc") is some(second)
+      and second.starts_with("(SECTION 2)\nG21\nG90\nT1\nM6\nG0 Z5.\nX10. Y20.\nT2\nF100.\n")
+  })
+}
+
+test "M6 and T on one line are refused while another tool is waiting" with scenarios {
+  with_tool(() => {
+    change = each("M6 T3", "T3 M6")
+    write_file("job.nc", "G21 G90\nT1\nT1 M6\nT2\n{change}\nG0 X0. Y0. Z5.\nM30\n")
+    expect run_command("job.nc --out o --memory 500 --clearance 5mm") == failure(
+      1,
+      "line 5: M6 shares its line with a T, but another tool is waiting, which some changers would load",
+    )
+
+    expect read_file("o/section-001.nc") is none and read_file("o/sheet.txt") is none
+  })
+}
+
 test "reads standard input" with scenarios {
   with_tool(() => {
     expect run_command("- -o out -m 999 -c 0.2in", input: two_slots).exit_code == 0
