@@ -56,6 +56,7 @@ pub table Untrackable | message: Str {
 pub spec fn Machine.follows(self, before: Machine, block: Block) -> Bool {
   opaque
   @settings_follow(before, block)
+    and @has_tool_on_any_changer(before, block)
     and @doubts_follow(before, block)
     and @position_follows(before, block)
 }
@@ -83,6 +84,12 @@ spec fn Machine.settings_follow(self, before: Machine, block: Block) -> Bool {
     and @mist == (not is_dry and (before.mist or block.coolant == :mist))
     and @flood == (not is_dry and (before.flood or block.coolant == :flood))
     and @has_ended == (before.has_ended or ends)
+}
+
+// Some changers load the tool that's named beside M6, and others the one that was waiting.
+spec fn Machine.has_tool_on_any_changer(self, before: Machine, block: Block) -> Bool {
+  if not block.changes_tool { return true }
+  @tool == (block.tool else before.next_tool) and @tool == (before.next_tool else block.tool)
 }
 
 spec fn Machine.doubts_follow(self, before: Machine, block: Block) -> Bool {

@@ -5,7 +5,8 @@
 pub data Habits {
   pauses_stop_spindle: Bool,
   home_cancels_length: Bool,
-  counts_steps: Bool,  // reads X10, which has no point, as 10 thousandths
+  counts_steps: Bool,        // reads X10, which has no point, as 10 thousandths
+  loads_waiting_tool: Bool,  // takes T2 and then M6 T3 to load tool 2
 }
 
 // Lengths are in these steps, so that a thousandth of either unit is a whole number of them.
@@ -53,11 +54,13 @@ pub data Mill {
   habits: Habits,
   at: Point = home,
   modes: Map<Mode, Text> = Map(),  // has only those that a program has stated
+  waiting_tool: Text? = none,      // chosen on an earlier line, since the last M6
   spindle: Text = "M5",
   coolant: Set<Text> = Set(),
   has_ended: Bool = false,
   has_used_lengths: Bool = false,
   has_sent_z_home: Bool = false,
+  has_had_lone_m6: Bool = false,
   moves: List<Move> = [],
 
   // The G28s of the added lines, and whether Z was at home for each of their M6s.
@@ -100,6 +103,7 @@ pub fn Mill.tip(self) -> Point {
 // changes every mode that the job had stated.
 pub fn Mill.disturb(edit self) {
   @at = over_the_table
+  @waiting_tool = Mode.next_tool.left_over
   @has_ended = false
   for mode, word in copy @modes {
     @modes[mode] = match word {
@@ -137,6 +141,14 @@ fn Mill.run_line(edit self, words: [Str]) {
     if label is none and word == "M6" { @added_changes_at_home.push(from[2] == home[2]) }
   }
 
+  chosen = words.first_where(word => word[0] == 'T')
+  if words.has("M6") {
+    @waiting_tool = none
+    @has_had_lone_m6 = @has_had_lone_m6 or chosen is none
+  } else if chosen is some(tool) {
+    @waiting_tool = tool
+  }
+
   @has_used_lengths = @has_used_lengths or @length() != 0
 
   // G28 goes home by way of the point that it names.
@@ -167,6 +179,7 @@ fn Mill.run_code(edit self, code: Str) {
     "M3" | "M4" | "M5" => @spindle = code
     "M6" => {
       @modes[:tool] = @modes.get(:next_tool) else panic("no tool was chosen")
+      if @habits.loads_waiting_tool and @waiting_tool is some(tool) { @modes[:tool] = tool }
       @pause()
       @go_home([true, true, true])
     }
@@ -263,6 +276,7 @@ pub type Step =
   | length(Few)
   | choose_tool(Few)
   | change_tool(Few)
+  | change_tool_in_two_lines(Few)
   | rise(is_rapid: Bool, height: Small)
   | cut(x: Small, z: Small)
   | arc(is_clockwise: Bool, shape: Arc)
@@ -277,15 +291,24 @@ pub fn job_of(setup: Setup, steps: [Step]) -> Text {
   var lines: List<Text> = [if setup.is_in_inches { "G20 F10." } else { "G21 F10." }]
   if not setup.is_bare { lines += ["G17 G40 G80 G94 G54", "T1 M6", "S100"] }
 
-  var motion = ""
+  var motion = "", is_tool_waiting = false
   for step in [Step.restart] + steps {
     line: Text = match step {
       :set(setting) => setting.words
       :feed(n) => "F{n}.5"
       :speed(n) => "S{n}00"
       :length(n) => "G43 H{n}"
-      :choose_tool(n) => "T{n}"
-      :change_tool(n) => "T{n} M6"
+      :choose_tool(n) => {
+        is_tool_waiting = true
+        "T{n}"
+      }
+      :change_tool(n) | :change_tool_in_two_lines(n) => {
+        // A job is refused if M6 has one T on its line and another waiting.
+        is_split = step is :change_tool_in_two_lines(_)
+        if is_split or is_tool_waiting { lines.push("T{n}") }
+        is_tool_waiting = false
+        if is_split { "M6" } else { "T{n} M6" }
+      }
       :rise(is_rapid, height) => "{if is_rapid { "G0" } else { "G1" }} Z{5 + height}."
       :cut(x, z) => "G1 X{x}.125 Z{z}.1"
       :arc(is_clockwise, shape) => "{if is_clockwise { "G2" } else { "G3" }} {shape.words}"

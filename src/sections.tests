@@ -106,6 +106,9 @@ fn expect_same_moves(source: Str, sections: [Section], habits: Habits, waits: Bo
   var whole = Mill { habits }, in_pieces = Mill { habits }
   whole.run(source)
 
+  // A job with a T beside every M6 is taken to be for a changer that loads it. See NOTES.md.
+  if not whole.has_had_lone_m6 { in_pieces.habits.loads_waiting_tool = false }
+
   var spin_ups = List<Text>()
   for index, section in sections {
     if index > 0 {
@@ -162,7 +165,14 @@ test "a model mill makes the same moves from the sections as from the job" (
 }
 
 fn every_kind_of_step() -> List<Step> {
-  var steps: List<Step> = [:feed(2), :speed(2), :length(2), :choose_tool(2), :change_tool(2)]
+  var steps: List<Step> = [
+    :feed(2),
+    :speed(2),
+    :length(2),
+    :choose_tool(2),
+    :change_tool(2),
+    :change_tool_in_two_lines(2),
+  ]
   for setting in Setting.all { steps.push(:set(setting)) }
   for shape in Arc.all { steps += [:arc(true, shape), :arc(false, shape)] }
   steps
@@ -176,6 +186,7 @@ test "the model mill agrees after each command, at every place that allows a cut
     pauses_stop_spindle: is_strict,
     home_cancels_length: is_strict,
     counts_steps: is_strict,
+    loads_waiting_tool: is_strict,
   }
 
   for step in every_kind_of_step() {
