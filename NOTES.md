@@ -4,7 +4,6 @@
 SPEC.md names no controller, so these are guesses for the owner to confirm.
 
 - **Is the subset the right one?** It's the common core of Fanuc-style milling code. Canned cycles, cutter compensation and subprograms count as unknown commands.
-- **Does `M6 T3` load tool 3, even after `T2`?** We take it to. Some changers load the waiting tool 2 and get tool 3 ready, and there an opening would load the wrong tool. The alternative is to refuse such a line.
 - **Does one clearance height serve every work offset?** We take it to. An opening goes to its Z from wherever the machine stands, and then across, so `Z5.` under G54 may cross a taller part under G55. The alternatives are a height for each offset, or to refuse a job that has several.
 - **Does the coolant keep running through M0, M1 and M6?** We take it to, so an opening may turn on coolant that the controller would have left off. The alternative is no cut until M7, M8 or M9.
 - **Does the controller round an incremental move such as `X0.0004`?** We add those up exactly, and give a warning. If it rounds each one, an opening's position is off by the total. The alternative is no cut until an absolute move.
@@ -13,7 +12,7 @@ SPEC.md names no controller, so these are guesses for the owner to confirm.
 ## Rules that must always hold
 1. The job is only cut where the tool is known to be at or above my clearance height. Without `--whole-units`, that holds whether my controller reads a number with no point as whole units or as steps.
 2. Every section fits in the controller's memory, or the job is refused.
-3. Each of my cutting moves runs once, in order, with its exact endpoints and feed.
+3. Each of my cutting moves runs once, in order, with its exact endpoints, feed and tool.
 4. A section needs nothing left over from the one before: it restates every setting that the job had made, and it ends by stopping the machine.
 5. A command that the program doesn't know blocks the conversion.
 6. I get all of a job's sections or none, and never a mix with those of another run.
@@ -21,7 +20,7 @@ SPEC.md names no controller, so these are guesses for the owner to confirm.
 
 ## Other rules
 - A job is refused if it moves before stating its units, G90 or G91, and a motion code, or if it cuts with no feed rate. G28 needs none of those.
-- A job is refused if it changes units, has M6 with no new T, or has commands after M2, M30 or a closing `%`.
+- A job is refused if it changes units, has M6 with no new T, has M6 and T on one line while a different tool is waiting from an earlier T, or has commands after M2, M30 or a closing `%`.
 - A line is refused if two of its words contradict each other. Parentheses don't nest, before or after a semicolon: a comment ends at its first `)`.
 - A number may have 9 digits on each side of its point, and is never rounded. An arc's geometry isn't checked.
 - A cut needs X, Y and Z to be known. M6 and a new work offset lose all three, G28 loses those that it names, and a new G43 or G49 loses Z. An incremental move loses its axis if it adds a number with a point to one without, and neither is zero. Only an absolute move finds an axis again.

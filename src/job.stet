@@ -10,6 +10,7 @@ pub data Line {
   is_move: Bool,
   goes_home: Bool,
   changes_tool: Bool,
+  names_tool: Bool,
   after: Machine,
 
   // The line and what it was read as. Only the claims see these, so they take no memory.
@@ -51,6 +52,7 @@ pub type Job {
       and line.is_move == line.block.is_move()
       and line.goes_home == line.block.goes_home
       and line.changes_tool == line.block.changes_tool
+      and line.names_tool == (line.block.tool is not none)
   }
 
 spec fn is_name(line: [u8]) -> Bool { words_from(line, 0) is some([word]) and word.letter == 'O' }
@@ -241,6 +243,7 @@ fn Job.push(edit self, number: Int, line: [u8], block: Block) {
     is_move: block.is_move(),
     goes_home: block.goes_home,
     changes_tool: block.changes_tool,
+    names_tool: block.tool is not none,
     after,
     text: proof_only(line),
     block: proof_only(block),

@@ -47,6 +47,7 @@ pub table Untrackable | message: Str {
   no_motion           | "a move comes before G0, G1, G2 or G3"
   no_feed             | "a cutting move needs a feed rate above zero"
   no_tool             | "M6 needs a T word, on its line or since the last tool change"
+  two_tools           | "M6 shares its line with a T, but another tool is waiting, which some changers would load"
   arc_without_center  | "an arc needs I and J, or R"
   center_without_arc  | "I, J and R are only for G2 and G3"
   too_far             | "the position has more than 9 digits before its point"
@@ -188,6 +189,12 @@ fn Machine.set_modes(edit self, block: Block) {
 }
 
 fn Machine.set_tool(edit self, block: Block) {
+  if block.changes_tool
+      and (block.tool, @next_tool) is (some(named), some(waiting))
+      and named != waiting {
+    fail Untrackable.two_tools
+  }
+
   @next_tool = block.tool else @next_tool
   if not block.changes_tool { return }
   if @next_tool is none { fail Untrackable.no_tool }

@@ -34,6 +34,15 @@ test "T only chooses the next tool, and M6 loads it" {
   expect loaded.tool == 2 and loaded.next_tool is none
 }
 
+test "M6 may only have a T beside it if no other tool is waiting" {
+  expect machine_after(
+    each("T2 / M6 T3", "T2 / T3 M6", "T3 / T2 / G21 / T3 M6", "T1 M6 / T1 / T3 M6")
+  ) fails Untrackable.two_tools
+  expect machine_after(
+    each("T3 / M6 T3", "T2 / T3 / T3 M6", "T2 M6 / T3 M6", "T2 / M6 / T3 M6")
+  ).tool == 3
+}
+
 test "the position is lost when the machine or its coordinates move by an unknown amount" {
   expect position_after(each("T2 M6", "T2 M6 Z9", "G55", "G55 / G91 X1 Y1 Z1")) == "? ? ?"
   expect position_after(each("G49", "G43 H2", "G91 G43 H2 Z9", "G91 G28 Z0")) == "1 2 ?"

@@ -45,7 +45,7 @@ test "a job with two tools is cut between them, and the sheet lists both" with s
     write_file("job.nc", bracket)
     expect run_command("job.nc -o out -m 400 -c 10mm") == CommandResult { stdout: wrote_two }
     expect read_file("out/section-002.nc") is some(second)
-      and second.contains("T1 M6\nG0 G43 H1 Z15.\nS5000\nX-3. Y5.\nT2\nF400.\nG28 G91 Z0.\n")
+      and second.contains("T1\nM6\nG0 G43 H1 Z15.\nS5000\nX-3. Y5.\nT2\nF400.\nG28 G91 Z0.\n")
     expect read_file("out/sheet.txt") is some(review) and review.contains("Tools       T1, T2\n")
   })
 }

@@ -103,7 +103,7 @@ pub fn Mill.tip(self) -> Point {
 // changes every mode that the job had stated.
 pub fn Mill.disturb(edit self) {
   @at = over_the_table
-  @waiting_tool = Mode.next_tool.left_over
+  if @modes.has(:next_tool) { @waiting_tool = Mode.next_tool.left_over }
   @has_ended = false
   for mode, word in copy @modes {
     @modes[mode] = match word {

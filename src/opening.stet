@@ -7,16 +7,23 @@ import ./number { Number }
 
 // What all of a job's openings have in common.
 pub data Style {
-  spin_up: Number? = none,  // the P of a G4 that waits for the spindle
-  homes_z: Bool = false,    // before a tool change
+  spin_up: Number? = none,      // the P of a G4 that waits for the spindle
+  homes_z: Bool = false,        // before a tool change
+  splits_change: Bool = false,  // into T and then M6, for a changer that loads the waiting tool
 }
 
 pub fn Style.of(job: Job, spin_up: Number?) -> Style {
   claim result.spin_up == spin_up
   claim result.homes_z
     == any line in job.lines { line.block.goes_home and line.block.axes.z is not none }
+  claim result.splits_change
+    == any line in job.lines { line.block.changes_tool and line.block.tool is none }
 
-  Style { spin_up, homes_z: job.sends_z_home() }
+  Style {
+    spin_up,
+    homes_z: job.sends_z_home(),
+    splits_change: job.lines.any(line => line.changes_tool and not line.names_tool),
+  }
 }
 
 // G28 goes by way of the point that it names, so without G91 this would go down to Z0 first.
@@ -29,7 +36,7 @@ const z_home = Block {
 // The order matters. The tool is loaded while the spindle is still, and reaches its height before
 // it moves sideways. Old controllers want their units on a line alone, and one M code to a line.
 // The coolant is off and the spindle still after the last section, so neither is stopped here.
-fn blocks(state: Machine, style: Style) -> [Block; 13] {
+fn blocks(state: Machine, style: Style) -> [Block; 14] {
   has_tool = state.tool is not none
   is_spinning = state.spin != :stopped
   [
@@ -37,7 +44,8 @@ fn blocks(state: Machine, style: Style) -> [Block; 13] {
     Block { basics: state.basics },
     if has_tool and style.homes_z { z_home } else { Block {} },
     Block { distance: :absolute, work_offset: state.work_offset },
-    Block { tool: state.tool, changes_tool: has_tool },
+    Block { tool: if style.splits_change { state.tool } else { none } },
+    Block { tool: if style.splits_change { none } else { state.tool }, changes_tool: has_tool },
     Block { motion: :rapid, tool_length: state.tool_length, axes: Axes { z: state.position.z } },
     Block { speed: state.speed, spin: if is_spinning { state.spin } else { none } },
     Block { dwell: if is_spinning { style.spin_up } else { none } },
@@ -77,7 +85,8 @@ pub fn restores_state(state: Machine, style: Style) -> Bool {
 }
 
 // In a job that sends Z home, an opening only changes tools with Z at home. It goes there once for
-// the change, and straight up. No other opening has a G28.
+// the change, and straight up. No other opening has a G28. In a job that has an M6 with no T, an
+// opening's M6 has none either.
 pub fn changes_tool_safely(state: Machine, style: Style) -> Bool {
   claim result
 
@@ -90,6 +99,7 @@ pub fn changes_tool_safely(state: Machine, style: Style) -> Bool {
 
     if block.changes_tool {
       if style.homes_z and (not is_home or block.is_move()) { return false }
+      if style.splits_change and block.tool is not none { return false }
       changes += 1
     }
 

@@ -33,6 +33,13 @@ test "an opening only goes home if it changes tools, and the job has a G28 that 
   expect opening_after("T1 / G28 Z0 / {rise}") == "G21 / G90 / G0 Z3 / X1 Y2 / T1"
 }
 
+test "an opening puts T and M6 on two lines just if any M6 in the job has no T" {
+  rise = "G21 G90 G0 X1 Y2 Z3"
+  expect opening_after("G28 Z0 / {each("T2 / M6 / T1 M6", "T2 M6 / T1 / M6")} / {rise}")
+    == "G21 / G91 G28 Z0. / G90 / T1 / M6 / G0 Z3 / X1 Y2"
+  expect opening_after("T1 / M6 T1 / {rise}") == "G21 / G90 / T1 M6 / G0 Z3 / X1 Y2"
+}
+
 test "running an opening brings back the state that it was written from" {
   expect machine_after(opening_after(every_setting)) == machine_after(every_setting)
 }
