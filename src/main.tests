@@ -139,6 +139,17 @@ test "M6 and T on one line are refused while another tool is waiting" with scena
   })
 }
 
+test "a second work offset gets a warning, on the sheet and on standard error" with scenarios {
+  with_tool(() => {
+    warning = "line 9: the job names a second work offset. The clearance height must clear"
+      + " everything on the table under every work offset.\n"
+    write_file("job.nc", two_pockets("G21 G90 G54\nG0 X0. Y0.", "G0 Z5.\nG55\nG0 X0. Y0. Z5."))
+    expect run_command("job.nc --out o --memory 150 --clearance 5mm")
+      == CommandResult { stdout: wrote_two, stderr: "gcut: warning: {warning}" }
+    expect read_file("o/sheet.txt") is some(review) and review.contains("[ ] {warning}")
+  })
+}
+
 test "reads standard input" with scenarios {
   with_tool(() => {
     expect run_command("- -o out -m 999 -c 0.2in", input: two_slots).exit_code == 0
