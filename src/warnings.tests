@@ -1,3 +1,5 @@
+import ./block { WorkOffset }
+
 // The lines follow a first one that leaves the tool at the clearance height.
 fn warnings_for(lines: Str) -> List<Warning> {
   source = "G21 G90 G0 X0 Y0 Z5. F9 / {lines}".replace(" / ", "\n")
@@ -36,4 +38,19 @@ test "a job in inches may take finer steps" {
   axis = each("X", "Y", "Z")
   expect find(Job.read("G20 G91 G0 {axis}0.0001 M30"), clearance).is_empty()
   expect find(Job.read("G20 G91 G0 {axis}0.00015 M30"), clearance) == once(:fine_step, 1)
+}
+
+test "one warning names the line that first has a second work offset" (offsets: List<WorkOffset?>) {
+  var lines = List<Text>(), first_lines = Map<WorkOffset, Int>()
+  for index, offset in offsets {
+    lines.push(offset.map(code => "G{code}") else "X1.")
+    if offset is some(code) and not first_lines.has(code) { first_lines[code] = index + 2 }
+  }
+
+  found = warnings_for((lines + ["M30"]).join(" / ")).map(warning => "{warning}")
+  if first_lines.values().get(1) is some(line) {
+    expect found is [only] and only.starts_with("line {line}: ") and only.contains("work offset")
+  } else {
+    expect found.is_empty()
+  }
 }
