@@ -4,7 +4,6 @@
 SPEC.md names no controller, so these are guesses for the owner to confirm.
 
 - **Is the subset the right one?** It's the common core of Fanuc-style milling code. Canned cycles, cutter compensation and subprograms count as unknown commands.
-- **Does one clearance height serve every work offset?** We take it to. An opening goes to its Z from wherever the machine stands, and then across, so `Z5.` under G54 may cross a taller part under G55. The alternatives are a height for each offset, or to refuse a job that has several.
 - **Does the coolant keep running through M0, M1 and M6?** We take it to, so an opening may turn on coolant that the controller would have left off. The alternative is no cut until M7, M8 or M9.
 - **Does the controller round an incremental move such as `X0.0004`?** We add those up exactly, and give a warning. If it rounds each one, an opening's position is off by the total. The alternative is no cut until an absolute move.
 - **Is memory counted in bytes of the file?** We count every byte of a section, including comments and line ends.
@@ -32,4 +31,5 @@ SPEC.md names no controller, so these are guesses for the owner to confirm.
 - Blank lines, spaces around a line and comments after the end are dropped. If any line ends in CR LF, every line written does.
 - A section's lowest Z on the sheet counts its opening, and the point that a G28 goes home by way of. If a line may go down to a height that isn't known, the sheet names that line instead.
 - A job with no M2 or M30 is given the closing stops, and a warning.
+- A job that names two or more different work offsets gets one warning, at the line that first names the second, even if it needs no cut.
 - There's also a warning for a sideways feed at or above the clearance height, and for an incremental move finer than 0.001mm or 0.0001in. Warnings go on the sheet and to standard error, and don't change the exit code.

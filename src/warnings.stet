@@ -8,6 +8,7 @@ pub table Concern   | message: Str {
   feeds_while_clear | "a sideways feed is at or above the clearance height. If it cuts metal, that height is too low"
   no_point          | "a coordinate has no decimal point. Such a Z is only clear if it's clear as steps too, but a section's lowest Z takes Z5 for Z5.0"
   fine_step         | "an incremental move is finer than 0.001mm or 0.0001in. If the controller rounds it, an opening's position will be off"
+  second_offset     | "the job names a second work offset. The clearance height must clear everything on the table under every work offset"
   no_end            | "the job stops without M2 or M30. Check that the file is complete"
 }
 
@@ -24,6 +25,8 @@ pub fn find(job: Job, clearance: Clearance) -> List<Warning> {
   var found = Map<Concern, Warning>()
   for index, line in job.lines {
     for concern in Concern.all {
+      // This one is about the whole job, so later changes of offset aren't counted.
+      if concern == :second_offset and found.has(concern) { continue }
       if applies(concern, job, index, clearance) {
         found.get_or_insert(concern, Warning {
           concern,
@@ -51,6 +54,8 @@ fn applies(concern: Concern, job: Job, index: Size, clearance: Clearance) -> Boo
     :fine_step => line.after.distance == :incremental
       and line.after.units is some(units)
       and coordinates.any(axis => axis is some(step) and step.value % usual_resolution(units) != 0)
+    :second_offset =>
+      job.machine_at(index).work_offset is some(earlier) and line.after.work_offset != earlier
     :no_end => index == job.lines.size - 1 and not job.has_end()
   }
 }
