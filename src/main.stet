@@ -59,7 +59,8 @@ data Options {
   whole_units: Bool,     // the controller reads Z5, with no point, as Z5.0
 }
 
-type Memory = Size where it >= 1
+// This has the upper limit of a Size. If it were one, --help would give its lower bound of 0 too.
+type Memory = Int where 1 <= it <= 1 << 56
 type Dwell = Number where it.value > 0, "must be above zero"
 
 Options is cli.Cli {
