@@ -1,12 +1,7 @@
 # Notes
 
-## Open questions
-SPEC.md names no controller, so these are guesses for the owner to confirm.
-
-- **Is the subset the right one?** It's the common core of Fanuc-style milling code. Canned cycles, cutter compensation and subprograms count as unknown commands.
-- **Does the coolant keep running through M0, M1 and M6?** We take it to, so an opening may turn on coolant that the controller would have left off. The alternative is no cut until M7, M8 or M9.
-- **Does the controller round an incremental move such as `X0.0004`?** We add those up exactly, and give a warning. If it rounds each one, an opening's position is off by the total. The alternative is no cut until an absolute move.
-- **Is memory counted in bytes of the file?** We count every byte of a section, including comments and line ends.
+## Open question
+- **Should an opening put `T1` and `M6` on two lines in every job?** A job with a T beside every M6 is taken to be for a changer that loads that T, so its openings write `T1 M6`. But in `T1 M6`, `T2`, a cut, `T2 M6`, tool 2 may still be waiting when the opening runs, and a changer that loads the waiting tool would load it. Two lines would be safe there, if the controller accepts an M6 alone.
 
 ## Rules that must always hold
 1. The job is only cut where the tool is known to be at or above my clearance height. Without `--whole-units`, that holds whether my controller reads a number with no point as whole units or as steps.
@@ -22,7 +17,7 @@ SPEC.md names no controller, so these are guesses for the owner to confirm.
 - A job is refused if it changes units, has M6 with no new T, has M6 and T on one line while a different tool is waiting from an earlier T, or has commands after M2, M30 or a closing `%`.
 - A line is refused if two of its words contradict each other. Parentheses don't nest, before or after a semicolon: a comment ends at its first `)`.
 - A number may have 9 digits on each side of its point, and is never rounded. An arc's geometry isn't checked.
-- A cut needs X, Y and Z to be known. M6 and a new work offset lose all three, G28 loses those that it names, and a new G43 or G49 loses Z. An incremental move loses its axis if it adds a number with a point to one without, and neither is zero. Only an absolute move finds an axis again.
+- A cut needs X, Y and Z to be known. M6 and a new work offset lose all three, G28 loses those that it names, and a new G43 or G49 loses Z. An incremental move loses its axis if it adds a number with a point to one without, and neither is zero, even with `--whole-units`. Only an absolute move finds an axis again.
 - There's no cut while G2 or G3 is in effect.
 - After M0, M1 or M6 with the spindle running, there's no cut until M3, M4 or M5.
 - In a job that uses G43, there's no cut unless it's in effect, and has been stated since the last M6 or G28. `G43 H0` counts as G49.
@@ -30,6 +25,7 @@ SPEC.md names no controller, so these are guesses for the owner to confirm.
 - Each section has the job's own `%` marks and O number, if any, and a comment with its section number.
 - Blank lines, spaces around a line and comments after the end are dropped. If any line ends in CR LF, every line written does.
 - A section's lowest Z on the sheet counts its opening, and the point that a G28 goes home by way of. If a line may go down to a height that isn't known, the sheet names that line instead.
+- The lowest Z takes `Z5` for `Z5.0`, with or without `--whole-units`. The warning for a sideways feed judges a height as a cut does.
 - A job with no M2 or M30 is given the closing stops, and a warning.
 - A job that names two or more different work offsets gets one warning, at the line that first names the second, even if it needs no cut.
 - There's also a warning for a sideways feed at or above the clearance height, and for an incremental move finer than 0.001mm or 0.0001in. Warnings go on the sheet and to standard error, and don't change the exit code.
