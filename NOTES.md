@@ -16,7 +16,7 @@
 - A job is refused if it moves before stating its units, G90 or G91, and a motion code, or if it cuts with no feed rate. G28 needs none of those.
 - A job is refused if it changes units, has M6 with no new T, has M6 and T on one line while a different tool is waiting from an earlier T, or has commands after M2, M30 or a closing `%`.
 - A line is refused if two of its words contradict each other. Parentheses don't nest, before or after a semicolon: a comment ends at its first `)`.
-- A number may have 9 digits on each side of its point, and is never rounded. An arc's geometry isn't checked.
+- A number may have 9 digits on each side of its point, and is never rounded.
 - A cut needs X, Y and Z to be known. M6 and a new work offset lose all three, G28 loses those that it names, and a new G43 or G49 loses Z. An incremental move loses its axis if it adds a number with a point to one without, and neither is zero, even with `--whole-units`. Only an absolute move finds an axis again.
 - There's no cut while G2 or G3 is in effect.
 - After M0, M1 or M6 with the spindle running, there's no cut until M3, M4 or M5.
