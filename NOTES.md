@@ -1,16 +1,14 @@
 # Notes
 
-## Open question
-- **Should an opening put `T1` and `M6` on two lines in every job?** A job with a T beside every M6 is taken to be for a changer that loads that T, so its openings write `T1 M6`. But in `T1 M6`, `T2`, a cut, `T2 M6`, tool 2 may still be waiting when the opening runs, and a changer that loads the waiting tool would load it. Two lines would be safe there, if the controller accepts an M6 alone.
-
 ## Rules that must always hold
-1. The job is only cut where the tool is known to be at or above my clearance height. Without `--whole-units`, that holds whether my controller reads a number with no point as whole units or as steps.
+1. Every section but the last ends with the tool known to be at or above my clearance height, where the job or a lift has put it. Without `--whole-units`, that holds whether my controller reads a number with no point as whole units or as steps.
 2. Every section fits in the controller's memory, or the job is refused.
 3. Each of my cutting moves runs once, in order, with its exact endpoints, feed and tool.
 4. A section needs nothing left over from the one before: it restates every setting that the job had made, and it ends by stopping the machine.
 5. A command that the program doesn't know blocks the conversion.
 6. I get all of a job's sections or none, and never a mix with those of another run.
 7. If my job ever sends Z home, no opening changes tools before sending Z home. That trip goes straight up, and is an opening's only move besides its return to the cut.
+8. Below the clearance height, an added move only goes straight up, or feeds straight down at `--lift`'s feed, with the same tool and the spindle running, to exactly the point that it was lifted from. A tool in `--no-lift` is never lifted.
 
 ## Other rules
 - A job is refused if it moves before stating its units, G90 or G91, and a motion code, or if it cuts with no feed rate. G28 needs none of those.
@@ -22,6 +20,13 @@
 - After M0, M1 or M6 with the spindle running, there's no cut until M3, M4 or M5.
 - In a job that uses G43, there's no cut unless it's in effect, and has been stated since the last M6 or G28. `G43 H0` counts as G49.
 - An opening goes to its Z first, and then to its X and Y.
+- An opening writes T and M6 on two lines if a different tool is waiting at its cut, even in a job with a T beside every M6.
+- A lift needs all that a cut does but its height, and also a running spindle, a stated feed, and a Z that's below the clearance height on both readings (with `--whole-units`, on that one).
+- A spindle at S0 isn't running. One that was started with no S is, since its speed may be set by hand.
+- With `--no-lift`, there's no lift until the job has loaded a tool. If that option is given twice, both lists count.
+- A lift goes up to the clearance height, rounded up to 0.001mm or 0.0001in, and written with a point. There's no lift if that takes more than 9 digits before the point.
+- A job gets the fewest lifts, and then the fewest sections. If it fits without a lift, `--lift` doesn't change its sections.
+- With `--lift`, the sheet counts the lifts even if there are none.
 - Each section has the job's own `%` marks and O number, if any, and a comment with its section number.
 - Blank lines, spaces around a line and comments after the end are dropped. If any line ends in CR LF, every line written does.
 - A section's lowest Z on the sheet counts its opening, and the point that a G28 goes home by way of. If a line may go down to a height that isn't known, the sheet names that line instead.
