@@ -100,10 +100,10 @@ pub fn Mill.tip(self) -> Point {
 }
 
 // Between two sections, someone runs another program, which leaves the spindle over the table and
-// changes every mode that the job had stated.
-pub fn Mill.disturb(edit self) {
+// changes every mode that the job had stated. It may leave another tool waiting, too.
+pub fn Mill.disturb(edit self, chooses_tool: Bool) {
   @at = over_the_table
-  if @modes.has(:next_tool) { @waiting_tool = Mode.next_tool.left_over }
+  if chooses_tool and @modes.has(:next_tool) { @waiting_tool = Mode.next_tool.left_over }
   @has_ended = false
   for mode, word in copy @modes {
     @modes[mode] = match word {

@@ -39,13 +39,16 @@ const z_home = Block {
 fn blocks(state: Machine, style: Style) -> [Block; 14] {
   has_tool = state.tool is not none
   is_spinning = state.spin != :stopped
+
+  // A changer that loads the waiting tool would take T1 M6 for the one that the last section left.
+  is_split = style.splits_change or (state.next_tool is not none and state.next_tool != state.tool)
   [
     Block { units: state.units },
     Block { basics: state.basics },
     if has_tool and style.homes_z { z_home } else { Block {} },
     Block { distance: :absolute, work_offset: state.work_offset },
-    Block { tool: if style.splits_change { state.tool } else { none } },
-    Block { tool: if style.splits_change { none } else { state.tool }, changes_tool: has_tool },
+    Block { tool: if is_split { state.tool } else { none } },
+    Block { tool: if is_split { none } else { state.tool }, changes_tool: has_tool },
     Block { motion: :rapid, tool_length: state.tool_length, axes: Axes { z: state.position.z } },
     Block { speed: state.speed, spin: if is_spinning { state.spin } else { none } },
     Block { dwell: if is_spinning { style.spin_up } else { none } },
@@ -86,7 +89,7 @@ pub fn restores_state(state: Machine, style: Style) -> Bool {
 
 // In a job that sends Z home, an opening only changes tools with Z at home. It goes there once for
 // the change, and straight up. No other opening has a G28. In a job that has an M6 with no T, an
-// opening's M6 has none either.
+// opening's M6 has none either. Nor does it name one tool while the job has left another waiting.
 pub fn changes_tool_safely(state: Machine, style: Style) -> Bool {
   claim result
 
@@ -100,6 +103,10 @@ pub fn changes_tool_safely(state: Machine, style: Style) -> Bool {
     if block.changes_tool {
       if style.homes_z and (not is_home or block.is_move()) { return false }
       if style.splits_change and block.tool is not none { return false }
+      if (block.tool, state.next_tool) is (some(named), some(waiting)) and named != waiting {
+        return false
+      }
+
       changes += 1
     }
 

@@ -10,7 +10,7 @@ const every_setting = "G20 G90 G17 G40 G80 G94 G55 / T3 M6 / T4 / S900 M4 M7 / M
 
 test "an opening restates every setting, and rises before it moves sideways" {
   expect opening_after(every_setting)
-    == "G20 / G17 G40 G80 G94 / G90 G55 / T3 M6 / G0 G43 H13 Z1. / S900 M4 / X1.25 Y2 / M7 / M8"
+    == "G20 / G17 G40 G80 G94 / G90 G55 / T3 / M6 / G0 G43 H13 Z1. / S900 M4 / X1.25 Y2 / M7 / M8"
       + " / T4 / G91 G1 F12.5"
 }
 
@@ -33,11 +33,18 @@ test "an opening only goes home if it changes tools, and the job has a G28 that 
   expect opening_after("T1 / G28 Z0 / {rise}") == "G21 / G90 / G0 Z3 / X1 Y2 / T1"
 }
 
-test "an opening puts T and M6 on two lines just if any M6 in the job has no T" {
+test "an opening puts T and M6 on two lines if any M6 in the job has no T" {
   rise = "G21 G90 G0 X1 Y2 Z3"
   expect opening_after("G28 Z0 / {each("T2 / M6 / T1 M6", "T2 M6 / T1 / M6")} / {rise}")
     == "G21 / G91 G28 Z0. / G90 / T1 / M6 / G0 Z3 / X1 Y2"
   expect opening_after("T1 / M6 T1 / {rise}") == "G21 / G90 / T1 M6 / G0 Z3 / X1 Y2"
+}
+
+test "an opening also puts them on two lines if a different tool is waiting" {
+  rise = "G21 G90 G0 X1 Y2 Z3"
+  expect opening_after("T1 M6 / T2 / {rise}") == "G21 / G90 / T1 / M6 / G0 Z3 / X1 Y2 / T2"
+  expect opening_after("T1 M6 / T1 / {rise}") == "G21 / G90 / T1 M6 / G0 Z3 / X1 Y2 / T1"
+  expect opening_after("T2 / T2 M6 / {rise}") == "G21 / G90 / T2 M6 / G0 Z3 / X1 Y2"
 }
 
 test "running an opening brings back the state that it was written from" {

@@ -106,9 +106,6 @@ fn expect_same_moves(source: Str, sections: [Section], habits: Habits, waits: Bo
   var whole = Mill { habits }, in_pieces = Mill { habits }
   whole.run(source)
 
-  // A job with a T beside every M6 is taken to be for a changer that loads it. See NOTES.md.
-  if not whole.has_had_lone_m6 { in_pieces.habits.loads_waiting_tool = false }
-
   var spin_ups = List<Text>()
   for index, section in sections {
     if index > 0 {
@@ -116,7 +113,9 @@ fn expect_same_moves(source: Str, sections: [Section], habits: Habits, waits: Bo
 
       // Without a length, that isn't the height of the tool's tip.
       expect in_pieces.length() != 0 or not whole.has_used_lengths
-      in_pieces.disturb()
+
+      // With a T beside every M6, only a tool that the job itself left waiting is allowed for.
+      in_pieces.disturb(chooses_tool: whole.has_had_lone_m6)
     }
 
     // A spindle that a closing has to stop is one that the next opening has to start.
