@@ -1,5 +1,5 @@
 // The G-code subset. A block is what one line asks for, and leaves out whatever stays the same.
-import ./number { Number }
+import ./number { Amount, Number }
 import ./words { Word }
 
 pub table Motion | code: Str | is_arc: Bool {
@@ -13,6 +13,10 @@ pub table Motion | code: Str | is_arc: Bool {
 pub table Units | code: Str | symbol: Str | steps: u16 {
   inches        | "G20"     | "in"        | 10_000
   millimeters   | "G21"     | "mm"        | 1000
+}
+
+pub fn Units.step(self) -> Amount {
+  if self == :inches { 0.0001 } else { 0.001 }
 }
 
 pub table Distance | code: Str {

@@ -1,7 +1,7 @@
 // Decides where a job may be cut.
 import ./block { Units }
 import ./machine { Machine }
-import ./number { Amount, Number }
+import ./number { Amount, Exact, Number }
 
 // The lowest Z, in work coordinates, at which the tool clears everything on the table. It has its
 // own units, so that 0.2 inches can't be taken for 0.2 millimeters.
@@ -36,6 +36,24 @@ pub spec fn is_raised(state: Machine, clearance: Clearance) -> Bool {
       or z.value.units * step_in_nanometers(units) >= needed)
 }
 
+// Whether the tool is known to be below the clearance height, on each of those readings. With no
+// point, a Z may be neither raised nor lowered.
+pub spec fn is_lowered(state: Machine, clearance: Clearance) -> Bool {
+  z = state.position.z else return false
+  units = state.units else return false
+  needed = clearance.height.units * unit_in_nanometers(clearance.units)
+  z.value.units * unit_in_nanometers(units) < needed
+    and (z.has_point or clearance.whole_units or z.value.units * step_in_nanometers(units) < needed)
+}
+
+// The height has a point, and is the first whole step at or above the clearance height.
+pub spec fn is_rounded_up(height: Number, units: Units, clearance: Clearance) -> Bool {
+  needed = clearance.height.units * unit_in_nanometers(clearance.units)
+  reached = height.value.units * unit_in_nanometers(units)
+  step = 1_000_000_000 * step_in_nanometers(units)
+  height.has_point and reached % step == 0 and needed <= reached < needed + step
+}
+
 spec fn unit_in_nanometers(units: Units) -> Int {
   if units == :inches { 25_400_000 } else { 1_000_000 }
 }
@@ -60,6 +78,30 @@ pub fn Clearance.is_met_by(self, state: Machine) -> Bool {
 
   // Steps are the lower reading above zero, but whole units are the lower one below it.
   height >= needed and (not may_be_steps or height >= needed * units.steps)
+}
+
+pub fn Clearance.is_above(self, state: Machine) -> Bool {
+  claim result == is_lowered(state, self)
+
+  z = state.position.z else return false
+  units = state.units else return false
+  height = in_common_units(z.value, units)
+  needed = in_common_units(@height, @units)
+  may_be_steps = not z.has_point and not @whole_units
+  height < needed and (not may_be_steps or height < needed * units.steps)
+}
+
+// The Z to write for the clearance height. Returns none if it has too many digits in these units.
+pub fn Clearance.height_in(self, units: Units) -> Number? {
+  claim if result is some(height) { is_rounded_up(height, units, self) }
+
+  step = units.step()
+  needed = in_common_units(@height, @units)
+  common_step = in_common_units(step, units)
+
+  // Division rounds toward zero, which is already upward for a height below it.
+  steps = needed / common_step + if needed % common_step > 0 { 1 } else { 0 }
+  Number { value: try Amount.of(Exact.units(try Int.of(steps * step.units))), has_point: true }
 }
 
 // Why a job can't be cut at a place, even though Z is high enough there.

@@ -31,6 +31,9 @@ pub data Machine {
 // H0 is always a length of zero, so G43 H0 is another way to write G49.
 pub fn Machine.has_tool_length(self) -> Bool { @tool_length is some(:offset(h)) and h != 0 }
 
+// With no S at all, the speed may have been set by hand.
+pub fn Machine.is_spindle_running(self) -> Bool { @spin != :stopped and @speed?.value != 0 }
+
 // True of a fresh machine, and so of every state that a job reaches.
 pub fn Machine.is_coherent(self) -> Bool {
   can_move = @units is not none and @distance is not none and @motion is not none

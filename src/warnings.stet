@@ -1,8 +1,6 @@
 // Things that don't block a conversion, but that may mean the job isn't what we took it for.
-import ./block { Units }
 import ./clearance { Clearance }
 import ./job { Job }
-import ./number { Exact }
 
 pub table Concern   | message: Str {
   feeds_while_clear | "a sideways feed is at or above the clearance height. If it cuts metal, that height is too low"
@@ -53,7 +51,7 @@ fn applies(concern: Concern, job: Job, index: Size, clearance: Clearance) -> Boo
       and coordinates.any(axis => axis is some(at) and not at.has_point and at.value != 0)
     :fine_step => line.after.distance == :incremental
       and line.after.units is some(units)
-      and coordinates.any(axis => axis is some(step) and step.value % usual_resolution(units) != 0)
+      and coordinates.any(axis => axis is some(step) and step.value % units.step() != 0)
     :second_offset =>
       job.machine_at(index).work_offset is some(earlier) and line.after.work_offset != earlier
     :no_end => index == job.lines.size - 1 and not job.has_end()
@@ -64,8 +62,4 @@ fn goes_sideways(job: Job, index: Size) -> Bool {
   from = job.machine_at(index).position
   to = job.machine_at(index + 1).position
   from.x?.value != to.x?.value or from.y?.value != to.y?.value
-}
-
-fn usual_resolution(units: Units) -> Exact {
-  if units == :inches { 0.0001 } else { 0.001 }
 }

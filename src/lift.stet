@@ -1,0 +1,52 @@
+// Decides where the tool may be lifted out of its cut, so that a section can end there.
+import ./clearance { Clearance, can_resume, is_lowered, is_rounded_up, obstacle }
+import ./machine { Machine }
+import ./number { Number }
+
+// What the user allows.
+pub data Lifting {
+  feed: Number,
+  no_lift: List<u32> = [],  // the tools that can't come straight up
+}
+
+// The tool goes straight up to `height`, and the next section brings it back down at `feed`.
+pub data Lift { height: Number, feed: Number }
+
+// What a lift needs, as NOTES.md lists it.
+pub spec fn may_lift(
+  state: Machine,
+  clearance: Clearance,
+  uses_lengths: Bool,
+  no_lift: [u32],
+) -> Bool {
+  is_lowered(state, clearance)
+    and can_resume(state, uses_lengths)
+    and state.spin is :forward | :backward
+    and not (state.speed is some(speed) and speed.value == 0)
+    and state.feed is not none
+    and (no_lift.is_empty() or state.tool is not none)
+    and every tool in no_lift { state.tool != tool }
+}
+
+// Returns none unless a lift may follow the line that left the machine in this state.
+pub fn Lifting.lift_from(self, state: Machine, clearance: Clearance, uses_lengths: Bool) -> Lift? {
+  claim if result is some(lift) {
+    may_lift(state, clearance, uses_lengths, @no_lift)
+      and lift.feed == @feed
+      and state.units is some(units)
+      and is_rounded_up(lift.height, units, clearance)
+  }
+
+  claim if result is none and may_lift(state, clearance, uses_lengths, @no_lift) {
+    state.units is some(units) and clearance.height_in(units) is none
+  }
+
+  if not clearance.is_above(state) or obstacle(state, uses_lengths) is not none { return none }
+  if not state.is_spindle_running() or state.feed is none or @forbids(state.tool) { return none }
+  Lift { height: try clearance.height_in(try state.units), feed: @feed }
+}
+
+// Until the job loads a tool, the one in the spindle could be any of those listed.
+fn Lifting.forbids(self, tool: u32?) -> Bool {
+  if tool is some(number) { @no_lift.has(number) } else { not @no_lift.is_empty() }
+}
