@@ -1,16 +1,16 @@
 // Decides where the tool may be lifted out of its cut, so that a section can end there.
 import ./clearance { Clearance, can_resume, is_lowered, is_rounded_up, obstacle }
 import ./machine { Machine }
-import ./number { Number }
+import ./number { Number, Positive }
 
 // What the user allows.
 pub data Lifting {
-  feed: Number,
+  feed: Positive,
   no_lift: List<u32> = [],  // the tools that can't come straight up
 }
 
 // The tool goes straight up to `height`, and the next section brings it back down at `feed`.
-pub data Lift { height: Number, feed: Number }
+pub data Lift { height: Number, feed: Positive }
 
 // What a lift needs, as NOTES.md lists it.
 pub spec fn may_lift(

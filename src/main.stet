@@ -6,7 +6,7 @@ import system
 import ./audit
 import ./clearance { Clearance }
 import ./job { Job }
-import ./number { Number }
+import ./number { Positive }
 import ./sections { Section, Settings }
 import ./sheet { sheet }
 import ./warnings
@@ -55,13 +55,12 @@ data Options {
   out: cli.File,         // a new or empty folder for the results
   memory: Memory,        // the largest file that the controller holds
   clearance: Clearance,  // the lowest Z that clears everything, such as 5mm or 0.2in
-  spin_up: Dwell?,       // add G4 with this P after restarting the spindle
+  spin_up: Positive?,    // add G4 with this P after restarting the spindle
   whole_units: Bool,     // the controller reads Z5, with no point, as Z5.0
 }
 
 // This has the upper limit of a Size. If it were one, --help would give its lower bound of 0 too.
 type Memory = Int where 1 <= it <= 1 << 56
-type Dwell = Number where it.value > 0, "must be above zero"
 
 Options is cli.Cli {
   job as "JOB",

@@ -9,6 +9,8 @@ pub type Amount = Exact where -1_000_000_000 < it < 1_000_000_000
 // number remembers whether it had a point, and is restated the same way.
 pub data Number { value: Amount, has_point: Bool }
 
+pub type Positive = Number where it.value > 0, "must be above zero"
+
 // Returns none unless the text is a plain decimal, such as "-1.5", "10." or ".25", that fits.
 pub fn Number.parse(text: Str) -> Number? {
   // The library would accept an exponent, but in G-code an E begins another word.

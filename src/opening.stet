@@ -1,7 +1,9 @@
-// The lines that bring a freshly reset machine to the state that a section inherits.
-import ./block { Axes, Block }
-import ./clearance { can_resume }
+// The lines that bring a freshly reset machine to the state that a section inherits, and the one
+// that lifts the tool out of that state at the end of the section before.
+import ./block { Axes, Block, Motion }
+import ./clearance { Clearance, can_resume, is_lowered, is_rounded_up }
 import ./job { Job }
+import ./lift { Lift }
 import ./machine { Machine }
 import ./number { Number }
 
@@ -36,7 +38,9 @@ const z_home = Block {
 // The order matters. The tool is loaded while the spindle is still, and reaches its height before
 // it moves sideways. Old controllers want their units on a line alone, and one M code to a line.
 // The coolant is off and the spindle still after the last section, so neither is stopped here.
-fn blocks(state: Machine, style: Style) -> [Block; 14] {
+fn blocks(state: Machine, style: Style, lift: Lift?) -> [Block; 15] {
+  height = lift?.height else state.position.z
+  last_motion = if lift is none { Motion.rapid } else { Motion.straight }
   has_tool = state.tool is not none
   is_spinning = state.spin != :stopped
 
@@ -49,52 +53,89 @@ fn blocks(state: Machine, style: Style) -> [Block; 14] {
     Block { distance: :absolute, work_offset: state.work_offset },
     Block { tool: if is_split { state.tool } else { none } },
     Block { tool: if is_split { none } else { state.tool }, changes_tool: has_tool },
-    Block { motion: :rapid, tool_length: state.tool_length, axes: Axes { z: state.position.z } },
+    Block { motion: :rapid, tool_length: state.tool_length, axes: Axes { z: height } },
     Block { speed: state.speed, spin: if is_spinning { state.spin } else { none } },
     Block { dwell: if is_spinning { style.spin_up } else { none } },
     Block { axes: Axes { x: state.position.x, y: state.position.y } },
     Block { coolant: if state.mist { :mist } else { none } },
     Block { coolant: if state.flood { :flood } else { none } },
     Block { tool: state.next_tool },
+    if lift is some(up) { way_down(state, up) } else { Block {} },
     Block {
       distance: if state.distance == :absolute { none } else { state.distance },
-      motion: if state.motion == :rapid { none } else { state.motion },
+      motion: if state.motion == last_motion { none } else { state.motion },
       feed: state.feed,
     },
   ]
 }
 
-// Wherever a cut is allowed, its opening takes a machine that knows nothing to exactly the state
-// that the job had reached. Apart from G28, which `changes_tool_safely` covers, its only moves are
-// rapids: to the job's height, and then across at it.
-pub fn restores_state(state: Machine, style: Style) -> Bool {
+fn way_up(lift: Lift) -> Block {
+  Block { distance: :absolute, motion: :rapid, axes: Axes { z: lift.height } }
+}
+
+fn way_down(state: Machine, lift: Lift) -> Block {
+  Block { motion: :straight, axes: Axes { z: state.position.z }, feed: lift.feed }
+}
+
+// The way up is a rapid from below the clearance height to a clear one. It changes nothing else.
+pub fn rises_clear(state: Machine, lift: Lift, clearance: Clearance) -> Bool {
   claim if state.is_coherent()
-      and state.position.z is not none
-      and can_resume(state, uses_lengths: false) {
+      and is_lowered(state, clearance)
+      and state.units is some(units)
+      and is_rounded_up(lift.height, units, clearance) {
     succeeds and result
   }
 
+  raised = state.after(way_up(lift))
+  position = Axes { ..state.position, z: lift.height }
+  clearance.is_above(state)
+    and clearance.is_met_by(raised)
+    and raised == Machine { ..state, distance: :absolute, motion: :rapid, position }
+}
+
+// Wherever a cut is allowed, its opening takes a machine that knows nothing to exactly the state
+// that the job had reached. Apart from G28, which `changes_tool_safely` covers, its only moves are
+// rapids, to the job's height or the lift's and then across at it, and a lift's way down.
+pub fn restores_state(state: Machine, style: Style, lift: Lift?) -> Bool {
+  claim if state.is_coherent()
+      and state.position.z is not none
+      and can_resume(state, uses_lengths: false)
+      and (lift is none or (state.is_spindle_running() and state.feed is not none)) {
+    succeeds and result
+  }
+
+  height = lift?.height else state.position.z
   var fresh = Machine {}
-  for block in blocks(state, style) {
-    was_raised = fresh.position.z == state.position.z
+  for block in blocks(state, style, lift) {
+    before = fresh
     fresh = fresh.after(block)
-    is_safe_move = fresh.motion == :rapid
-      and fresh.position.z == state.position.z
-      and (was_raised or (block.axes.x is none and block.axes.y is none))
-    if block.is_move() and not is_safe_move { return false }
+    is_safe_rapid = fresh.motion == :rapid
+      and fresh.position.z == height
+      and (before.position.z == height or (block.axes.x is none and block.axes.y is none))
+    is_way_down = lift is some(up) and feeds_back_down(before, fresh, state, up)
+    if block.is_move() and not is_safe_rapid and not is_way_down { return false }
   }
 
   fresh == state
 }
 
+// The move starts right above the point that the tool was lifted from, and ends there. It's at the
+// lift's feed, and the job's tool, offsets, spindle and coolant are in effect before it starts.
+fn feeds_back_down(before: Machine, after: Machine, state: Machine, lift: Lift) -> Bool {
+  above = Axes { ..state.position, z: lift.height }
+  before.is_spindle_running()
+    and before == Machine { ..after, position: above, motion: before.motion, feed: before.feed }
+    and after == Machine { ..state, distance: :absolute, motion: :straight, feed: lift.feed }
+}
+
 // In a job that sends Z home, an opening only changes tools with Z at home. It goes there once for
 // the change, and straight up. No other opening has a G28. In a job that has an M6 with no T, an
 // opening's M6 has none either. Nor does it name one tool while the job has left another waiting.
-pub fn changes_tool_safely(state: Machine, style: Style) -> Bool {
+pub fn changes_tool_safely(state: Machine, style: Style, lift: Lift?) -> Bool {
   claim result
 
   var is_home = false, trips = 0, changes = 0
-  for block in blocks(state, style) {
+  for block in blocks(state, style, lift) {
     if block.goes_home {
       if block.distance != :incremental or not block.axes.is_only_z_zero() { return false }
       trips += 1
@@ -116,12 +157,14 @@ pub fn changes_tool_safely(state: Machine, style: Style) -> Bool {
   changes <= 1 and trips == (if style.homes_z { changes } else { 0 })
 }
 
-pub fn opening_text(state: Machine, style: Style, newline: Str) -> Text {
-  opening_lines(state, style).join(newline) + newline
+pub fn way_up_text(lift: Lift, newline: Str) -> Text { spelled(way_up(lift)) + newline }
+
+pub fn opening_text(state: Machine, style: Style, lift: Lift?, newline: Str) -> Text {
+  opening_lines(state, style, lift).join(newline) + newline
 }
 
-fn opening_lines(state: Machine, style: Style) -> List<Text> {
-  blocks(state, style).map(block => spelled(block)).filter(line => not line.is_empty())
+fn opening_lines(state: Machine, style: Style, lift: Lift?) -> List<Text> {
+  blocks(state, style, lift).map(block => spelled(block)).filter(line => not line.is_empty())
 }
 
 // Writes the words that an opening uses, which don't include arcs or stops.

@@ -1,8 +1,8 @@
 import ./helpers { machine_after }
 
-fn opening_after(job: Str, spin_up: Str = "") -> Text {
+fn opening_after(job: Str, spin_up: Str = "", lift: Lift? = none) -> Text {
   style = Style.of(Job.read(job.replace(" / ", "\n")), Number.parse(spin_up))
-  opening_lines(machine_after(job), style).join(" / ")
+  opening_lines(machine_after(job), style, lift).join(" / ")
 }
 
 const every_setting = "G20 G90 G17 G40 G80 G94 G55 / T3 M6 / T4 / S900 M4 M7 / M8"
@@ -49,4 +49,27 @@ test "an opening also puts them on two lines if a different tool is waiting" {
 
 test "running an opening brings back the state that it was written from" {
   expect machine_after(opening_after(every_setting)) == machine_after(every_setting)
+}
+
+const up_to_five = Lift {
+  height: Number { value: 5, has_point: true },
+  feed: Number { value: 50, has_point: true },
+}
+
+test "the way up states its own modes" {
+  expect way_up_text(up_to_five, "\r\n") == "G90 G0 Z5.\r\n"
+}
+
+test "after a lift, an opening is at the lift's height, and feeds down just before its last line" {
+  expect opening_after(every_setting, spin_up: "2.", lift: up_to_five)
+    == "G20 / G17 G40 G80 G94 / G90 G55 / T3 / M6 / G0 G43 H13 Z5. / S900 M4 / G4 P2. / X1.25 Y2"
+      + " / M7 / M8 / T4 / G1 Z1. F50. / G91 F12.5"
+}
+
+test "after the way down, the last line restores G91 and G0 if they were in effect, and the feed" {
+  (modes, last) = each(("G1", "F9"), ("G0", "G0 F9"), ("G91", "G91 F9"), ("G0 G91", "G91 G0 F9"))
+  job = "G21 G90 G1 X1 Y2 Z-3 F9 M3 / {modes}"
+  opening = opening_after(job, lift: up_to_five)
+  expect opening == "G21 / G90 / G0 Z5. / M3 / X1 Y2 / G1 Z-3 F50. / {last}"
+  expect machine_after(opening) == machine_after(job)
 }

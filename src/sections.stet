@@ -94,9 +94,9 @@ pub fn cut(job: Job, settings: Settings) -> List<Section> {
         section.opening == ""
       } else {
         state = job.machine_at(section.from)
-        section.opening == opening_text(state, style, job.newline)
-          and restores_state(state, style)
-          and changes_tool_safely(state, style)
+        section.opening == opening_text(state, style, none, job.newline)
+          and restores_state(state, style, none)
+          and changes_tool_safely(state, style, none)
       }
     }
   }
@@ -122,6 +122,7 @@ fn find_starts(job: Job, settings: Settings) -> List<Start> {
       and result[i].opening == opening_text(
         job.machine_at(result[i].place),
         Style.of(job, settings.spin_up),
+        none,
         job.newline,
       )
   }
@@ -139,7 +140,7 @@ fn find_starts(job: Job, settings: Settings) -> List<Start> {
   for place in 1..job.lines.size {
     state = job.machine_at(place)
     if settings.clearance.allows_cut(state, uses_lengths) {
-      starts.push(Start { place, opening: opening_text(state, style, job.newline) })
+      starts.push(Start { place, opening: opening_text(state, style, none, job.newline) })
     }
   }
 
