@@ -1,6 +1,8 @@
 // Helpers that the tests of several modules share.
 import ./block { Block }
+import ./lift { Lifting }
 import ./machine { Machine }
+import ./number { Number }
 import ./words
 
 // Runs lines that are separated by " / ".
@@ -30,3 +32,14 @@ pub const two_slots = """
   %
 
   """
+
+pub const at_fifty = Lifting { feed: Number { value: 50, has_point: true } }
+
+// Moves from side to side, 10 bytes at a time, and never rises.
+pub fn zigzag(moves: Size) -> Text {
+  List.filled_by(moves, i => "X{10 + i % 2 * 30}. Y{10 + i % 90}.\n").join("")
+}
+
+pub fn finishing_pass(moves: Size = 14) -> Text {
+  "G21 G90\nT3 M6\nS8000 M3\nG0 X0. Y0. Z5.\nG1 Z-1. F100.\n{zigzag(moves)}G0 Z5.\nM30\n"
+}

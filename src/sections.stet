@@ -1,21 +1,38 @@
 // Cuts a job into the fewest sections that fit the controller's memory.
-import ./clearance { Clearance, Obstacle, can_resume, is_raised, obstacle }
+import ./clearance { Clearance, Obstacle, can_resume, is_raised, is_rounded_up, obstacle }
 import ./job { Job }
+import ./lift { Lift, Lifting, may_lift }
+import ./machine { Machine }
 import ./number { Number }
-import ./opening { Style, changes_tool_safely, opening_text, restores_state }
+import ./opening {
+  Style, changes_tool_safely, opening_text, restores_state, rises_clear, way_up_text,
+}
 
-pub data Settings { memory: Size, clearance: Clearance, spin_up: Number? = none }
+pub data Settings {
+  memory: Size,
+  clearance: Clearance,
+  spin_up: Number? = none,
+  lifting: Lifting? = none,
+}
+
+pub fn Settings.lift_from(self, state: Machine, uses_lengths: Bool) -> Lift? {
+  (try @lifting).lift_from(state, @clearance, uses_lengths)
+}
 
 // Holds the job's lines from the place `from` up to the place `to`. `bytes` is the whole file.
-pub data Section { from: Size, to: Size, opening: Text, bytes: List<u8> }
+// `way_up` is the line that lifts the tool after them, or is empty.
+pub data Section { from: Size, to: Size, opening: Text, way_up: Text, bytes: List<u8> }
+
+pub fn Section.ends_with_lift(self) -> Bool { not @way_up.is_empty() }
 
 // The numbers are padded so that the files are listed in the order that they run.
 pub fn file_name(index: Size, count: Size) -> Text {
   "section-{(index + 1).zero_pad(max(3, "{count}".size))}.nc"
 }
 
-// A place where a section could begin, and the opening that it would need.
-data Start { place: Size, opening: Text }
+// A place where a section could begin, and the opening that it would need. If the tool is down
+// there, the section before has to end with `way_up`.
+data Start { place: Size, opening: Text, way_up: Text = "" }
 
 // The lines between these two places have no cut among them, and don't fit in one section.
 data Stuck { from: Size, to: Size }
@@ -39,8 +56,8 @@ spec fn closing_stops(job: Job) -> [u8] {
   "M5".bytes + newline + "M9".bytes + newline + "M30".bytes + newline + job.tail
 }
 
-// The section is its heading, its opening, its share of the lines and its stops, and nothing else.
-// Only a section that holds the job's own M2 or M30 goes without the stops.
+// The section is its heading, its opening, its share of the lines, its way up and its stops, and
+// nothing else. Only a section that holds the job's own M2 or M30 goes without the stops.
 spec fn is_laid_out(section: Section, index: Size, job: Job) -> Bool {
   opaque
   has_own_end = section.to == job.lines.size and job.has_end()
@@ -49,13 +66,39 @@ spec fn is_laid_out(section: Section, index: Size, job: Job) -> Bool {
       == heading(job, index)
         + section.opening.bytes
         + job.text_between(section.from, section.to)
+        + section.way_up.bytes
         + (if has_own_end { job.tail } else { closing_stops(job) })
+}
+
+spec fn has_lengths(job: Job) -> Bool {
+  any line in job.lines { line.after.tool_length is some(:offset(1..)) }
 }
 
 spec fn may_cut_at(job: Job, place: Size, clearance: Clearance) -> Bool {
   line = job.lines.get(place - 1) else return false
-  uses_lengths = any each in job.lines { each.after.tool_length is some(:offset(1..)) }
-  is_raised(line.after, clearance) and can_resume(line.after, uses_lengths)
+  is_raised(line.after, clearance) and can_resume(line.after, has_lengths(job))
+}
+
+spec fn lift_at(job: Job, place: Size, settings: Settings) -> Lift? {
+  line = job.lines.get(place - 1) else return none
+  settings.lift_from(line.after, has_lengths(job))
+}
+
+// The user allows a lift here, and this one has their feed and their clearance height.
+spec fn is_allowed(lift: Lift, job: Job, place: Size, settings: Settings) -> Bool {
+  line = job.lines.get(place - 1) else return false
+  lifting = settings.lifting else return false
+  may_lift(line.after, settings.clearance, has_lengths(job), lifting.no_lift)
+    and lift.feed == lifting.feed
+    and line.after.units is some(units)
+    and is_rounded_up(lift.height, units, settings.clearance)
+}
+
+spec fn may_end_at(job: Job, place: Size, settings: Settings) -> Bool {
+  match lift_at(job, place, settings) {
+    some(lift) => is_allowed(lift, job, place, settings)
+    none => may_cut_at(job, place, settings.clearance)
+  }
 }
 
 pub fn cut(job: Job, settings: Settings) -> List<Section> {
@@ -64,19 +107,30 @@ pub fn cut(job: Job, settings: Settings) -> List<Section> {
     every section in result { section.bytes.size <= settings.memory }
   }
 
-  // Every cut is at or above the clearance height, and nothing else forbids it.
+  // Every cut is at or above the clearance height, or has a lift that's allowed. Nothing else
+  // forbids it.
   claim if succeeds {
     every section in result {
-      section.to == job.lines.size or may_cut_at(job, section.to, settings.clearance)
+      section.to == job.lines.size or may_end_at(job, section.to, settings)
     }
   }
 
-  // The same goes for each place that an opening returns to, which rules out an empty last section
-  // that opens with the tool down.
+  // A section that ends with the tool down takes it straight up to a clear height. No other does.
   claim if succeeds {
     every section in result {
-      section.from == 0 or may_cut_at(job, section.from, settings.clearance)
+      if section.to < job.lines.size and lift_at(job, section.to, settings) is some(lift) {
+        section.way_up == way_up_text(lift, job.newline)
+          and rises_clear(job.machine_at(section.to), lift, settings.clearance)
+      } else {
+        section.way_up == ""
+      }
     }
+  }
+
+  // Each place that an opening returns to allows a cut too, which rules out an empty last section
+  // that opens at a rapid with the tool down.
+  claim if succeeds {
+    every section in result { section.from == 0 or may_end_at(job, section.from, settings) }
   }
 
   // The job's lines are shared out in order, and each section has just its share, unchanged.
@@ -94,9 +148,10 @@ pub fn cut(job: Job, settings: Settings) -> List<Section> {
         section.opening == ""
       } else {
         state = job.machine_at(section.from)
-        section.opening == opening_text(state, style, none, job.newline)
-          and restores_state(state, style, none)
-          and changes_tool_safely(state, style, none)
+        lift = lift_at(job, section.from, settings)
+        section.opening == opening_text(state, style, lift, job.newline)
+          and restores_state(state, style, lift)
+          and changes_tool_safely(state, style, lift)
       }
     }
   }
@@ -118,18 +173,22 @@ pub fn cut(job: Job, settings: Settings) -> List<Section> {
 fn find_starts(job: Job, settings: Settings) -> List<Start> {
   claim result.size > 0 and result[0].place == 0 and result[0].opening == ""
   claim every i in 1..result.size {
-    may_cut_at(job, result[i].place, settings.clearance)
-      and result[i].opening == opening_text(
-        job.machine_at(result[i].place),
-        Style.of(job, settings.spin_up),
-        none,
-        job.newline,
-      )
+    place = result[i].place
+    lift = lift_at(job, place, settings)
+    style = Style.of(job, settings.spin_up)
+    place < job.lines.size
+      and may_end_at(job, place, settings)
+      and result[i].opening == opening_text(job.machine_at(place), style, lift, job.newline)
+      and (if lift is some(up) {
+        result[i].way_up == way_up_text(up, job.newline)
+      } else {
+        result[i].way_up == ""
+      })
   }
 
-  // No place that allows a cut is overlooked.
+  // No place that allows a cut or a lift is overlooked.
   claim every place in 1..job.lines.size {
-    if may_cut_at(job, place, settings.clearance) {
+    if may_cut_at(job, place, settings.clearance) or lift_at(job, place, settings) is not none {
       any start in result { start.place == place }
     }
   }
@@ -141,6 +200,12 @@ fn find_starts(job: Job, settings: Settings) -> List<Start> {
     state = job.machine_at(place)
     if settings.clearance.allows_cut(state, uses_lengths) {
       starts.push(Start { place, opening: opening_text(state, style, none, job.newline) })
+    } else if settings.lift_from(state, uses_lengths) is some(lift) {
+      starts.push(Start {
+        place,
+        opening: opening_text(state, style, lift, job.newline),
+        way_up: way_up_text(lift, job.newline),
+      })
     }
   }
 
@@ -155,8 +220,9 @@ fn pack(job: Job, starts: [Start], memory: Size) -> List<Section> {
         and (any start in starts {
           start.place == section.from and start.opening == section.opening
         })
-        and (section.to == job.lines.size
-          or any i in 1..starts.size { starts[i].place == section.to })
+        and ((section.to == job.lines.size and section.way_up == "") or any i in 1..starts.size {
+          starts[i].place == section.to and starts[i].way_up == section.way_up
+        })
     }
   }
 
@@ -173,7 +239,7 @@ fn pack(job: Job, starts: [Start], memory: Size) -> List<Section> {
 
   var sections = List<Section>(), current = 0
   loop {
-    Start { place: from, opening } = starts[current]
+    Start { place: from, opening, .. } = starts[current]
     top = concat([job.head, "(SECTION {sections.size + 1}){job.newline}", opening])
     prove top == heading(job, sections.size) + opening.bytes  // See above.
     rest = job.text_between(from, job.lines.size)
@@ -182,7 +248,8 @@ fn pack(job: Job, starts: [Start], memory: Size) -> List<Section> {
         from,
         to: job.lines.size,
         opening,
-        bytes: framed(top, rest, last_closing),
+        way_up: "",
+        bytes: framed(top, rest, "", last_closing),
       })
 
       return sections
@@ -191,29 +258,34 @@ fn pack(job: Job, starts: [Start], memory: Size) -> List<Section> {
     limit = job.offset_at(from) + memory - top.size - closing.size
     current = best_start_after(job, starts, current, limit)
       else fail Stuck { from, to: starts.get(current + 1)?.place else job.lines.size }
-    to = starts[current].place
+    Start { place: to, way_up, .. } = starts[current]
     sections.push(Section {
       from,
       to,
       opening,
-      bytes: framed(top, job.text_between(from, to), closing),
+      way_up,
+      bytes: framed(top, job.text_between(from, to), way_up, closing),
     })
   }
 }
 
-fn framed(top: [u8], lines: [u8], closing: [u8]) -> List<u8> { top + lines + closing }
+fn framed(top: [u8], lines: [u8], way_up: [u8], closing: [u8]) -> List<u8> {
+  top + lines + way_up + closing
+}
 
-// Of the starts whose offset is within the limit, picks the one whose own section can reach
-// farthest. That's usually the last, but an earlier one may have a shorter opening.
+// Of the starts whose offset and way up are within the limit, picks the one whose own section can
+// reach farthest. That's usually the last, but an earlier one may have a shorter opening.
 fn best_start_after(job: Job, starts: [Start], current: Size, limit: Int) -> Size? {
   claim if result is some(index) {
-    current < index < starts.size and job.offset_at(starts[index].place) <= limit
+    current < index < starts.size
+      and job.offset_at(starts[index].place) + starts[index].way_up.size <= limit
   }
 
   var best: Size? = none, best_reach = Int.min_value()
   for index in current + 1..starts.size {
     offset = job.offset_at(starts[index].place)
     if offset > limit { break }
+    if offset + starts[index].way_up.size > limit { continue }
     reach = offset - starts[index].opening.size
     if reach >= best_reach {
       best = index

@@ -1,18 +1,19 @@
 import ./audit
-import ./helpers { two_slots }
+import ./helpers { at_fifty, finishing_pass, two_slots }
 import ./model { Arc, Habits, Mill, Setting, Setup, Step, job_of }
 
-fn settings_with(memory: Size) -> Settings {
-  Settings { memory, clearance: Clearance { height: 5, units: :millimeters, whole_units: true } }
+fn settings_with(memory: Size, lifting: Lifting? = none) -> Settings {
+  clearance = Clearance { height: 5, units: :millimeters, whole_units: true }
+  Settings { memory, clearance, lifting }
 }
 
-fn texts(source: Str, memory: Size) -> List<Text> {
-  sections = cut(Job.read(source), settings_with(memory))
+fn texts(source: Str, memory: Size, lifting: Lifting? = none) -> List<Text> {
+  sections = cut(Job.read(source), settings_with(memory, lifting))
   sections.map(section => section.bytes.utf8_lossy().lines().join(" / "))
 }
 
-fn refusal(source: Str, memory: Size) -> Text {
-  _ = cut(Job.read(source), settings_with(memory)) catch TooLarge(e) { return "{e}" }
+fn refusal(source: Str, memory: Size, lifting: Lifting? = none) -> Text {
+  _ = cut(Job.read(source), settings_with(memory, lifting)) catch TooLarge(e) { return "{e}" }
   "accepted"
 }
 
@@ -80,6 +81,29 @@ test "a step that had no point isn't restated with one" {
   // An old controller may read X5000 as 5mm, but X5000. is always 5 meters.
   source = "G21 G90 G0 X0. Y0. Z9. ({"a".repeat(40)})\nG91 X5000\nZ-9. ({"b".repeat(40)})\nM30"
   expect texts(source, 99)[1].contains("G0 Z9. / X5000 Y0. / G91")
+}
+
+test "a pass that never rises is cut by lifting the tool, and feeding it back down" {
+  expect texts(finishing_pass(), 160, at_fifty) == [
+    "(SECTION 1) / G21 G90 / T3 M6 / S8000 M3 / G0 X0. Y0. Z5. / G1 Z-1. F100. / X10. Y10."
+      + " / X40. Y11. / X10. Y12. / X40. Y13. / X10. Y14. / X40. Y15. / X10. Y16."
+      + " / G90 G0 Z5. / M5 / M9 / M30",
+    "(SECTION 2) / G21 / G90 / T3 M6 / G0 Z5. / S8000 M3 / X10. Y16. / G1 Z-1. F50. / F100."
+      + " / X40. Y17. / X10. Y18. / X40. Y19. / X10. Y20. / X40. Y21. / X10. Y22. / X40. Y23."
+      + " / G0 Z5. / M30",
+  ]
+}
+
+test "the least memory allows for lifts, and counts their lines" {
+  expect refusal(finishing_pass(), 102, at_fifty).contains("at least 103 bytes")
+  expect refusal(finishing_pass(), 103, at_fifty) == "accepted"
+  expect texts(finishing_pass(), 103, at_fifty).size > 10
+}
+
+test "a lift's lines end as the job's do" {
+  sections = cut(Job.read(finishing_pass().replace("\n", "\r\n")), settings_with(180, at_fifty))
+  expect sections[0].ends_with_lift()
+  for section in sections { expect not section.bytes.replace("\r\n", "").has('\n') }
 }
 
 test "file names sort in running order" {
