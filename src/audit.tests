@@ -1,25 +1,26 @@
-import ./helpers { two_slots }
-import ./sections { Settings, cut }
+import ./helpers { at_fifty, finishing_pass, two_slots }
+import ./lift { Lifting }
+import ./sections { cut }
 
 const five_mm = Clearance { height: 5, units: :millimeters }
+const plain = Settings { memory: 200, clearance: five_mm }
+const with_lifts = Settings { memory: 160, clearance: five_mm, lifting: at_fifty }
 
-fn two_sections(source: Str = two_slots) -> List<Section> {
-  cut(Job.read(source), Settings { memory: 200, clearance: five_mm })
-}
+fn two_sections(source: Str = two_slots) -> List<Section> { cut(Job.read(source), plain) }
 
 fn passes_after_replacing(index: Size, right: Str, wrong: Str, source: Str = two_slots) -> Bool {
   var sections = two_sections(source)
   sections[index].bytes = sections[index].bytes.replace(right, wrong)
   sections[index].opening = sections[index].opening.replace(right, wrong)
-  passes(Job.read(source), sections, five_mm)
+  passes(Job.read(source), sections, plain)
 }
 
-test "the real sections pass" { expect passes(Job.read(two_slots), two_sections(), five_mm) }
+test "the real sections pass" { expect passes(Job.read(two_slots), two_sections(), plain) }
 
 test "a section that's missing, repeated or out of order is caught" {
   all = two_sections()
   order: List<Size> = each([], [0], [1], [1, 0], [0, 0, 1])
-  expect not passes(Job.read(two_slots), order.map(index => all[index]), five_mm)
+  expect not passes(Job.read(two_slots), order.map(index => all[index]), plain)
 }
 
 test "a wrong setting in an opening is caught" {
@@ -69,5 +70,40 @@ test "a section that can't be read, or is cut short, is caught" {
 
   var sections = two_sections()
   sections[1].bytes = copy "G21\nM30\n".bytes
-  expect not passes(Job.read(two_slots), sections, five_mm)
+  expect not passes(Job.read(two_slots), sections, plain)
+}
+
+fn lift_passes_after_replacing(index: Size, right: Str, wrong: Str) -> Bool {
+  job = Job.read(finishing_pass())
+  var sections = cut(job, with_lifts)
+  sections[index].bytes = sections[index].bytes.replace(right, wrong)
+  sections[index].opening = sections[index].opening.replace(right, wrong)
+  passes(job, sections, with_lifts)
+}
+
+test "a lift only passes if it was asked for, and its tool isn't listed" {
+  job = Job.read(finishing_pass())
+  sections = cut(job, with_lifts)
+  expect passes(job, sections, with_lifts)
+
+  lifting: Lifting? = each(none, Lifting { ..at_fifty, no_lift: [7, 3] })
+  expect not passes(job, sections, Settings { ..with_lifts, lifting })
+}
+
+test "a way up that's missing, too low, slanted or late is caught" {
+  wrong = each("M5", "G90 G0 Z4.999\nM5", "G90 G0 Z5\nM5", "G90 G0 X0. Z5.\nM5", "M5\nG90 G0 Z5.")
+  expect not lift_passes_after_replacing(0, "G90 G0 Z5.\nM5", wrong)
+}
+
+test "a way down that's too fast, too deep, slanted or early is caught" {
+  (right, wrong) = each(
+    ("G1 Z-1. F50.\nF100.", "G0 Z-1.\nG1 F100."),
+    ("F50.", "F100."),
+    ("G1 Z-1. F50.", "G1 Z-2. F50.\nZ-1."),
+    ("X10. Y16.\nG1 Z-1.", "X0. Y16.\nG1 X10. Z-1."),
+    ("S8000 M3\nX10. Y16.\nG1 Z-1. F50.", "X10. Y16.\nG1 Z-1. F50.\nS8000 M3"),
+    ("G1 Z-1. F50.\n", ""),
+  )
+
+  expect not lift_passes_after_replacing(1, right, wrong)
 }

@@ -47,6 +47,6 @@ pub fn Lifting.lift_from(self, state: Machine, clearance: Clearance, uses_length
 }
 
 // Until the job loads a tool, the one in the spindle could be any of those listed.
-fn Lifting.forbids(self, tool: u32?) -> Bool {
+pub fn Lifting.forbids(self, tool: u32?) -> Bool {
   if tool is some(number) { @no_lift.has(number) } else { not @no_lift.is_empty() }
 }

@@ -21,7 +21,7 @@ claim before save(_, files) {
           read_source == source
             and cut_job == job
             and are_as_asked(settings, options)
-            and audit.passes(job, parts, settings.clearance) returned true
+            and audit.passes(job, parts, settings) returned true
             and are_files_of(files, parts)
         }
       }
@@ -119,7 +119,7 @@ fn run(options: Options) {
 
   job = Job.read(source) catch e { fail Failure.refused("{e}") }
   parts = sections.cut(job, settings) catch e { fail Failure.refused("{e}") }
-  if not audit.passes(job, parts, settings.clearance) { panic("the sections don't match the job") }
+  if not audit.passes(job, parts, settings) { panic("the sections don't match the job") }
 
   concerns = warnings.find(job, settings.clearance)
   review = sheet("{options.job}", job, parts, settings, concerns)

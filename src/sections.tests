@@ -1,6 +1,6 @@
 import ./audit
 import ./helpers { at_fifty, finishing_pass, two_slots }
-import ./model { Arc, Habits, Mill, Setting, Setup, Step, job_of }
+import ./model { Arc, Few, Habits, Mill, Move, Setting, Setup, Step, job_of }
 
 fn settings_with(memory: Size, lifting: Lifting? = none) -> Settings {
   clearance = Clearance { height: 5, units: :millimeters, whole_units: true }
@@ -116,21 +116,45 @@ fn repeated_job(setup: Setup, steps: [Step]) -> Text { job_of(setup, steps + ste
 
 // The clearance is Z5 in the job's units, and the memory is near the least that will do, which
 // makes for many cuts.
-fn tight_settings(job: Job, setup: Setup, spare: u8, waits: Bool) -> Settings {
+fn tight_settings(job: Job, setup: Setup, spare: u8, waits: Bool, lifting: Lifting?) -> Settings {
   settings = Settings {
     memory: 0,
     clearance: Clearance { height: if setup.is_in_inches { 127 } else { 5 }, units: :millimeters },
     spin_up: if waits { Number.parse("2.") } else { none },
+    lifting,
   }
 
   Settings { ..settings, memory: least_memory(job, find_starts(job, settings)) + spare / 4 }
 }
 
-fn expect_same_moves(source: Str, sections: [Section], habits: Habits, waits: Bool) {
+type Lifts = never_lifted | any_tool | all_but(Few)
+
+fn Lifts.lifting(self) -> Lifting? {
+  match self {
+    :never_lifted => none
+    :any_tool => at_fifty
+    :all_but(tool) => Lifting { ..at_fifty, no_lift: [u32(tool)] }
+  }
+}
+
+// The way down retraces the way up, at the lift's feed, with the same tool turning the same way.
+fn expect_round_trip(up: Move, down: Move, lifts: Lifts) {
+  expect lifts != :never_lifted
+  expect up.from[..2] == up.to[..2] and up.from[2] < up.to[2]
+  expect down.from == up.to and down.to == up.from
+  expect down.modes.get(:feed) == "F50."
+  expect up.spindle != "M5" and down.spindle == up.spindle and down.coolant == up.coolant
+  expect down.modes.get(:tool) == up.modes.get(:tool)
+  if lifts is :all_but(listed) {
+    expect up.modes.get(:tool) is some(tool) and tool != "T{listed}"
+  }
+}
+
+fn expect_same_moves(source: Str, sections: [Section], habits: Habits, waits: Bool, lifts: Lifts) {
   var whole = Mill { habits }, in_pieces = Mill { habits }
   whole.run(source)
 
-  var spin_ups = List<Text>()
+  var spin_ups = List<Text>(), ways_up = List<Move>()
   for index, section in sections {
     if index > 0 {
       expect in_pieces.tip()[2] >= 5 * in_pieces.unit()
@@ -146,6 +170,10 @@ fn expect_same_moves(source: Str, sections: [Section], habits: Habits, waits: Bo
     text = section.bytes.utf8_lossy()
     lines = text.trim_suffix("M5\nM9\nM30\n")
     in_pieces.run(lines)
+    if lines.lines().last() is some(last) and last.starts_with("G") {
+      ways_up.push(in_pieces.moves.last() else panic("an added line there is a move"))
+    }
+
     if in_pieces.spindle != "M5" {
       spin_ups.push(in_pieces.spindle)
       if waits { spin_ups.push("P2.") }
@@ -157,7 +185,12 @@ fn expect_same_moves(source: Str, sections: [Section], habits: Habits, waits: Bo
 
   expect in_pieces.spin_ups == spin_ups
   expect in_pieces.moves.filter(move => move.label is not none) == whole.moves
-  for added in in_pieces.moves.filter(move => move.label is none) {
+
+  added_moves = in_pieces.moves.filter(move => move.label is none)
+  ways_down = added_moves.filter(move => move.modes.get(:motion) == "G1")
+  expect ways_down.size == ways_up.size
+  for index, down in ways_down { expect_round_trip(ways_up[index], down, lifts) }
+  for added in added_moves.filter(move => not ways_down.has(move)) {
     expect added.modes.get(:motion) == "G0" and added.tip_height >= 5 * whole.unit()
     expect added.from[2] == added.to[2] or added.from[..2] == added.to[..2]
   }
@@ -177,14 +210,15 @@ test "a model mill makes the same moves from the sections as from the job" (
   habits: Habits,
   spare: u8,
   waits: Bool,
+  lifts: Lifts,
 ) {
   source = repeated_job(setup, steps)
   job = Job.read(source)
-  settings = tight_settings(job, setup, spare, waits)
+  settings = tight_settings(job, setup, spare, waits, lifts.lifting())
   sections = cut(job, settings)
-  expect audit.passes(job, sections, settings.clearance)
+  expect audit.passes(job, sections, settings)
   expect sections.all(section => section.bytes.size <= settings.memory)
-  expect_same_moves(source, sections, habits, waits)
+  expect_same_moves(source, sections, habits, waits, lifts)
 }
 
 fn every_kind_of_step() -> List<Step> {
@@ -202,7 +236,7 @@ fn every_kind_of_step() -> List<Step> {
 }
 
 // Generated jobs only reach a given command by chance, and a cut just after it by more chance.
-test "the model mill agrees after each command, at every place that allows a cut" {
+test "the model mill agrees after each command, at every place that allows a cut or a lift" {
   setup = Setup { is_in_inches: each(false, true), is_bare: each(false, true) }
   is_strict = each(false, true)
   habits = Habits {
@@ -213,19 +247,22 @@ test "the model mill agrees after each command, at every place that allows a cut
   }
 
   for step in every_kind_of_step() {
-    // With a long comment at each end, the job needs whichever cut it's offered.
+    // With a long comment at each end, the job needs whichever cut it's offered. It stops with the
+    // tool down, so that none is offered after the second comment.
     padding = "({"a".repeat(400)})\n"
-    lines = job_of(setup, [step, :travel(1, 2), :rise(false, 3), :restart, :cut(1, -1)])
+    raised: List<Step> = [step, :travel(1, 2), :rise(false, 3), :restart]
+    lowered: List<Step> = [:cut(1, -1), step, :travel(2, 1), :cut(2, -2), :set(:stop_spindle)]
+    lines = job_of(setup, raised + lowered)
     source = padding + lines.replace("\nM", "\n{padding}M")
     job = Job.read(source)
-    settings = tight_settings(job, setup, spare: 0, waits: is_strict)
+    settings = tight_settings(job, setup, spare: 0, waits: is_strict, lifting: at_fifty)
     starts = find_starts(job, settings)
-    expect starts.size > 1
+    expect starts.size > 1 and starts.any(start => not start.way_up.is_empty())
     for start in starts[1..] {
       sections = pack(job, [starts[0], start], source.size)
       expect sections.size == 2
-      expect_same_moves(source, sections, habits, waits: is_strict)
-      expect audit.passes(job, sections, settings.clearance)
+      expect_same_moves(source, sections, habits, waits: is_strict, lifts: :any_tool)
+      expect audit.passes(job, sections, settings)
     }
   }
 }
@@ -263,7 +300,7 @@ test "no other choice of cuts needs fewer sections or less memory" (
   waits: Bool,
 ) {
   job = Job.read(repeated_job(setup, steps))
-  settings = tight_settings(job, setup, spare, waits)
+  settings = tight_settings(job, setup, spare, waits, none)
   starts = find_starts(job, settings)
   expect fewest_sections(job, starts, settings.memory) == cut(job, settings).size
   expect fewest_sections(job, starts, least_memory(job, starts) - 1) is none
