@@ -1,4 +1,5 @@
-// Cuts a job into the fewest sections that fit the controller's memory.
+// Cuts a job into sections that fit the controller's memory, with the fewest lifts and then the
+// fewest sections.
 import ./clearance { Clearance, Obstacle, can_resume, is_raised, is_rounded_up, obstacle }
 import ./job { Job }
 import ./lift { Lift, Lifting, may_lift }
@@ -7,6 +8,7 @@ import ./number { Number }
 import ./opening {
   Style, changes_tool_safely, opening_text, restores_state, rises_clear, way_up_text,
 }
+import ./plan { Place }
 
 pub data Settings {
   memory: Size,
@@ -156,7 +158,8 @@ pub fn cut(job: Job, settings: Settings) -> List<Section> {
     }
   }
 
-  starts = find_starts(job, settings)
+  var starts = find_starts(job, settings)
+  if settings.lifting is not none { starts = with_fewest_lifts(job, starts, settings.memory) }
   pack(job, starts, settings.memory) catch stuck {
     fail TooLarge {
       first_line: job.lines[stuck.from].number,
@@ -212,6 +215,39 @@ fn find_starts(job: Job, settings: Settings) -> List<Start> {
   starts
 }
 
+// Leaves out the starts that `pack` shouldn't use, since it only saves sections. If the job can't
+// fit, they're all kept, to find the lines at fault and the least memory.
+fn with_fewest_lifts(job: Job, take starts: [Start], memory: Size) -> List<Start> {
+  require starts.size > 0
+  claim result.size > 0 and result[0] == starts[0]
+  claim every i in 1..result.size {
+    any j in 1..starts.size { result[i] == starts[j] }
+  }
+
+  first = starts[..1]
+  later = starts[1..]
+  clear = first + later.filter(start => start.way_up.is_empty())
+  if fits(job, clear, memory) { return clear }
+
+  stops = closing_of(job).size
+  places = later.map(start => Place {
+    offset: job.offset_at(start.place),
+    closing: start.way_up.size + stops,
+    opening: start.opening.size,
+    is_lift: not start.way_up.is_empty(),
+  })
+
+  last_closing = if job.has_end() { job.tail.size } else { stops }
+  end = Place { offset: job.body.size, closing: last_closing, opening: 0, is_lift: false }
+  room = memory - job.head.size - "(SECTION ){job.newline}".size
+  cuts = plan.best_cuts(places, end, room) else return starts
+  first + cuts.map(index => later[index])
+}
+
+fn closing_of(job: Job) -> List<u8> {
+  concat(["M5{job.newline}M9{job.newline}M30{job.newline}", job.tail])
+}
+
 fn pack(job: Job, starts: [Start], memory: Size) -> List<Section> {
   require starts.size > 0 and starts[0].place == 0
   claim if succeeds {
@@ -230,8 +266,7 @@ fn pack(job: Job, starts: [Start], memory: Size) -> List<Section> {
     every index, section in result { is_laid_out(section, index, job) }
   }
 
-  stops = "M5{job.newline}M9{job.newline}M30{job.newline}"
-  closing = concat([stops, job.tail])
+  closing = closing_of(job)
   last_closing = if job.has_end() { job.tail } else { closing }
 
   // The proof of the layout is slow without this step and the one on `top`.

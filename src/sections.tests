@@ -1,5 +1,5 @@
 import ./audit
-import ./helpers { at_fifty, finishing_pass, two_slots }
+import ./helpers { at_fifty, finishing_pass, two_slots, zigzag }
 import ./model { Arc, Few, Habits, Mill, Move, Setting, Setup, Step, job_of }
 
 fn settings_with(memory: Size, lifting: Lifting? = none) -> Settings {
@@ -267,33 +267,69 @@ test "the model mill agrees after each command, at every place that allows a cut
   }
 }
 
-// Tries every way to cut a job that has no marks and its own end, one section at a time.
-fn fewest_sections(job: Job, starts: [Start], memory: Size) -> Int? {
-  var reached = starts[..1].map(start => start.place)
+// Tries every way to cut a job, one section at a time, and keeps the fewest lifts to each start.
+fn fewest_lifts_and_sections(job: Job, starts: [Start], memory: Size) -> (Int, Int)? {
+  stops = "M5{job.newline}M9{job.newline}M30{job.newline}"
+  end = Start { place: job.lines.size, opening: "" }
+  var reached: List<(Start, Int)> = [(starts[0], 0)], totals = List<(Int, Int)>()
   for count in 1..=starts.size {
-    room = memory - "(SECTION {count})\n".size
-    froms = starts.filter(start => reached.has(start.place))
-    if froms.any(
-      from => from.opening.size + job.text_between(from.place, job.lines.size).size <= room
-    ) {
-      return count
+    room = memory - job.head.size - "(SECTION {count}){job.newline}".size - job.tail.size
+    earlier = replace(edit reached, [])
+    for to in starts + [end] {
+      closing = to.way_up.size + if to == end and job.has_end() { 0 } else { stops.size }
+      fewest = earlier
+          .filter(
+            ((from, _)) => from.place < to.place
+              and from.opening.size + job.text_between(from.place, to.place).size + closing <= room
+          )
+          .map(((_, lifts)) => lifts)
+          .min()
+        else continue
+      reached.push((to, fewest + if to.way_up.is_empty() { 0 } else { 1 }))
+      if to == end { totals.push((fewest, count)) }
     }
-
-    reached = starts
-      .map(start => start.place)
-      .filter(
-        to => froms.any(
-          from => from.place < to
-            and from.opening.size + job.text_between(from.place, to).size + "M5\nM9\nM30\n".size
-              <= room
-        )
-      )
   }
 
-  none
+  totals.min()
 }
 
-test "no other choice of cuts needs fewer sections or less memory" (
+// What surrounds a job's lines, all of which takes memory.
+data Framing { has_marks: Bool, has_end: Bool, has_cr: Bool }
+
+fn Framing.around(self, source: Str) -> Text {
+  lines = if @has_end { source } else { source.trim_suffix("M30\n").trim_suffix("M2\n") }
+  file = if @has_marks { "%\nO1\n{lines}%\n" } else { "{lines}" }
+  if @has_cr { file.replace("\n", "\r\n") } else { file }
+}
+
+test "no other choice of cuts needs fewer lifts, fewer sections or less memory" (
+  setup: Setup,
+  steps: List<Step>,
+  framing: Framing,
+  spare: u8,
+  waits: Bool,
+) {
+  job = Job.read(framing.around(repeated_job(setup, steps)))
+  settings = tight_settings(job, setup, spare, waits, each(none, at_fifty))
+  starts = find_starts(job, settings)
+  sections = cut(job, settings)
+  expect fewest_lifts_and_sections(job, starts, settings.memory)
+    == (sections.count(section => section.ends_with_lift()), sections.size)
+  expect fewest_lifts_and_sections(job, starts, least_memory(job, starts) - 1) is none
+}
+
+test "passes that need lifts get the fewest, in every memory" {
+  pass = "G1 Z-1. F100.\n{zigzag(each(3, 7))}G0 Z5.\n"
+  job = Job.read(finishing_pass().replace("M30", "{pass.repeat(6)}M30"))
+  for memory in 104..200 {
+    settings = settings_with(memory, at_fifty)
+    sections = cut(job, settings)
+    expect fewest_lifts_and_sections(job, find_starts(job, settings), memory)
+      == (sections.count(section => section.ends_with_lift()), sections.size)
+  }
+}
+
+test "a job that fits without a lift gets the same sections as without the option" (
   setup: Setup,
   steps: List<Step>,
   spare: u8,
@@ -301,7 +337,5 @@ test "no other choice of cuts needs fewer sections or less memory" (
 ) {
   job = Job.read(repeated_job(setup, steps))
   settings = tight_settings(job, setup, spare, waits, none)
-  starts = find_starts(job, settings)
-  expect fewest_sections(job, starts, settings.memory) == cut(job, settings).size
-  expect fewest_sections(job, starts, least_memory(job, starts) - 1) is none
+  expect cut(job, Settings { ..settings, lifting: at_fifty }) == cut(job, settings)
 }

@@ -1,0 +1,91 @@
+// Chooses the cuts that need the fewest lifts, and then the fewest sections.
+//
+// It isn't enough to keep the best way to each place. The title of section 10 is a byte longer than
+// that of section 9, so a lift that saves a section may be what lets a later one fit.
+
+// Where one section could end and the next begin, with the bytes that each would need there.
+pub data Place { offset: Size, closing: Size, opening: Size, is_lift: Bool }
+
+// The latest comes first, so that plans can share their earlier cuts.
+type Cuts = no_cuts | cut(index: Size, earlier: Frozen<Cuts>)
+
+// A way to cut the job so far. Its last section is still open, and has room up to the offset
+// `limit`.
+data Plan {
+  lifts: Int,
+  sections: Int,
+  limit: Int,
+  cuts: Frozen<Cuts>,
+  is_estimate: Bool,  // it stands for several plans, and is at least as good as any of them
+}
+
+// Returns the indexes of the places to cut at, or none if the job can't fit. `room` is what a
+// section has for all but its number: its opening, its lines and its closing.
+pub fn best_cuts(places: [Place], end: Place, room: Int) -> List<Size>? {
+  // If a real plan beats every estimate, then it beats all the plans that they stood for.
+  var width = 2
+  loop {
+    best = try search(places, end, room, width)
+    if not best.is_estimate { return in_order(best.cuts) }
+    width *= 2
+  }
+}
+
+// Follows at most `width` plans from each place.
+fn search(places: [Place], end: Place, room: Int, width: Int) -> Plan? {
+  cuts = Frozen.of(Cuts.no_cuts)
+  var open: List<Plan> = [
+    Plan { lifts: 0, sections: 1, limit: room - digits(1), cuts, is_estimate: false },
+  ]
+  for index, place in places {
+    for plan in take best_ending_at(place, open, width) {
+      open.push(plan.cut_at(index, place, room))
+    }
+
+    open.retain(plan => plan.limit >= place.offset)
+    open.sort_by(plan => (plan.lifts, plan.sections, -plan.limit))
+    open.dedup_by(plan => (plan.lifts, plan.sections))
+  }
+
+  best_ending_at(end, open, width).first()
+}
+
+// Of the plans whose last section can end here, keeps those that have fewer sections than any with
+// fewer lifts. There can be thousands, so those past the width are merged into one estimate.
+fn best_ending_at(place: Place, open: [Plan], width: Int) -> List<Plan> {
+  var best = List<Plan>()
+  for plan in open {
+    if place.offset + place.closing > plan.limit { continue }
+    if best.last() is some(last) and last.sections <= plan.sections { continue }
+    if best.size < width {
+      best.push(plan)
+    } else {
+      best[width - 1].sections = plan.sections
+      best[width - 1].is_estimate = true
+    }
+  }
+
+  best
+}
+
+fn Plan.cut_at(take self, index: Size, place: Place, room: Int) -> Plan {
+  Plan {
+    lifts: @lifts + if place.is_lift { 1 } else { 0 },
+    sections: @sections + 1,
+    limit: place.offset + room - digits(@sections + 1) - place.opening,
+    cuts: Frozen.of(Cuts.cut(index, @cuts)),
+    is_estimate: @is_estimate,
+  }
+}
+
+fn digits(number: Int) -> Int { number.ilog10() + 1 }
+
+fn in_order(cuts: Frozen<Cuts>) -> List<Size> {
+  var indexes = List<Size>(), rest = cuts
+  while rest is :cut(index, earlier) {
+    indexes.push(index)
+    rest = earlier
+  }
+
+  indexes.reversed()
+}
