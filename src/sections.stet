@@ -27,6 +27,10 @@ pub data Section { from: Size, to: Size, opening: Text, way_up: Text, bytes: Lis
 
 pub fn Section.ends_with_lift(self) -> Bool { not @way_up.is_empty() }
 
+pub fn lift_count(sections: [Section]) -> Size {
+  sections.count(section => section.ends_with_lift())
+}
+
 // The numbers are padded so that the files are listed in the order that they run.
 pub fn file_name(index: Size, count: Size) -> Text {
   "section-{(index + 1).zero_pad(max(3, "{count}".size))}.nc"

@@ -314,7 +314,7 @@ test "no other choice of cuts needs fewer lifts, fewer sections or less memory" 
   starts = find_starts(job, settings)
   sections = cut(job, settings)
   expect fewest_lifts_and_sections(job, starts, settings.memory)
-    == (sections.count(section => section.ends_with_lift()), sections.size)
+    == (lift_count(sections), sections.size)
   expect fewest_lifts_and_sections(job, starts, least_memory(job, starts) - 1) is none
 }
 
@@ -325,7 +325,7 @@ test "passes that need lifts get the fewest, in every memory" {
     settings = settings_with(memory, at_fifty)
     sections = cut(job, settings)
     expect fewest_lifts_and_sections(job, find_starts(job, settings), memory)
-      == (sections.count(section => section.ends_with_lift()), sections.size)
+      == (lift_count(sections), sections.size)
   }
 }
 

@@ -2,8 +2,9 @@
 import unicode
 import ./block { Axes }
 import ./job { Job, Line }
+import ./lift { Lifting }
 import ./number { Number }
-import ./sections { Section, Settings, file_name }
+import ./sections { Section, Settings, file_name, lift_count }
 import ./warnings { Warning }
 
 pub fn sheet(
@@ -14,7 +15,7 @@ pub fn sheet(
   warnings: [Warning],
 ) -> Text {
   var parts: List<Text> = [
-    "REVIEW SHEET\n" + summary(job_name, job, sections.size, settings),
+    "REVIEW SHEET\n" + summary(job_name, job, sections, settings),
     "WARNINGS\n" + warning_list(warnings),
     "BEFORE YOU RUN\n" + checklist(job, sections, settings),
   ]
@@ -26,14 +27,17 @@ pub fn sheet(
   parts.join("\n")
 }
 
-fn summary(job_name: Str, job: Job, section_count: Size, settings: Settings) -> Text {
-  indented_table([
+fn summary(job_name: Str, job: Job, sections: [Section], settings: Settings) -> Text {
+  var rows: List<List<Text>> = [
     ["Job", job_name],
     ["Units", job.machine_at(job.lines.size).units?.name else "not stated"],
     ["Memory", "{settings.memory} bytes"],
     ["Clearance", "{settings.clearance}"],
-    ["Sections", "{section_count}"],
-  ])
+    ["Sections", "{sections.size}"],
+  ]
+
+  if settings.lifting is not none { rows.push(["Lifts", "{lift_count(sections)}"]) }
+  indented_table(rows)
 }
 
 fn warning_list(warnings: [Warning]) -> Text {
@@ -72,8 +76,22 @@ fn checklist(job: Job, sections: [Section], settings: Settings) -> Text {
     )
   }
 
+  if settings.lifting is some(lifting) { checks += lift_checks(job, sections, lifting) }
   checks.push("The controller has {settings.memory} bytes free for each section.")
   checks.map(check => "  [ ] {check}\n").join("")
+}
+
+fn lift_checks(job: Job, sections: [Section], lifting: Lifting) -> List<Text> {
+  lifted = sections.filter_map(section => if section.ends_with_lift() {
+    job.machine_at(section.to)
+  } else {
+    none
+  })
+
+  units = lifted.first()?.units else return []
+  tools = Set.of(lifted.map(state => state.tool.map(tool => "T{tool}") else "The unnamed tool"))
+  tools.map(tool => "{tool} can come straight up out of its cut, with no undercut above it.")
+    + ["F{lifting.feed} ({units.name} a minute) is safe for going back down into the cut."]
 }
 
 fn details(job: Job, section: Section, memory: Size) -> Text {
@@ -92,7 +110,8 @@ fn details(job: Job, section: Section, memory: Size) -> Text {
     rows.push([if index == 0 { "Opening" } else { "" }, line])
   }
 
-  rows.push(["Closing", if is_last and job.has_end() { "the job's own" } else { "M5, M9, M30" }])
+  added = (section.way_up.lines() + ["M5, M9, M30"]).join(", ")
+  rows.push(["Closing", if is_last and job.has_end() { "the job's own" } else { added }])
   rows.push(["Checked by", "____________"])
   indented_table(rows)
 }

@@ -1,10 +1,11 @@
 import ./clearance { Clearance }
-import ./helpers { two_slots }
+import ./helpers { at_fifty, finishing_pass, two_slots, zigzag }
 import ./model { Habits, Mill, Setup, Step, job_of }
 import ./sections { TooLarge, cut }
 
-fn sheet_for(source: Str, memory: Size, spin_up: Number? = none) -> Text {
-  settings = Settings { memory, clearance: Clearance { height: 5, units: :millimeters }, spin_up }
+fn sheet_for(source: Str, memory: Size, spin_up: Number? = none, lifting: Lifting? = none) -> Text {
+  clearance = Clearance { height: 5, units: :millimeters }
+  settings = Settings { memory, clearance, spin_up, lifting }
   job = Job.read(source)
   sheet("slots.nc", job, cut(job, settings), settings, [])
 }
@@ -87,9 +88,32 @@ test "the lowest Z counts the opening's own move" {
   expect text.count("Lowest Z    Z5.\n") == 2
 }
 
-fn tightest_sections(job: Job, clearance: Clearance) -> List<Section> {
-  cut(job, Settings { memory: 0, clearance }) catch TooLarge(e) {
-    cut(job, Settings { memory: e.least_memory, clearance })
+test "the sheet counts the lifts, shows each one, and gives the job's own positions" {
+  text = sheet_for(finishing_pass(), 160, lifting: at_fifty)
+  expect text.contains("  Sections   2\n  Lifts      1\n")
+  expect text.contains("Ends at     X10. Y16. Z-1.\n  Closing     G90 G0 Z5., M5, M9, M30\n")
+  expect text.contains("Starts at   X10. Y16. Z-1.\n  Lowest Z    Z-1.\n")
+  expect text.contains("[ ] T3 can come straight up out of its cut")
+  expect text.contains("[ ] F50. (millimeters a minute) is safe for going back down")
+}
+
+test "the checklist names each lifted tool once, and no other" {
+  start = "M3\nG0 X0. Y0. Z5.\nG1 Z-1. F100.\n"
+  pass = "{start}{zigzag(40)}G0 Z5.\n"
+  text = sheet_for("G20 G90\n{pass}T1 M6\n{start}G0 Z5.\nT2 M6\n{pass}M30", 200, lifting: at_fifty)
+  expect text.count("can come straight up") == 2
+  expect text.contains("[ ] The unnamed tool can") and text.contains("[ ] T2 can")
+  expect text.contains("[ ] F50. (inches a minute)")
+}
+
+test "with no lift, there's nothing to confirm about lifts" {
+  expect sheet_for(two_slots, 200, lifting: at_fifty)
+    == sheet_for(two_slots, 200).replace("Sections   2\n", "Sections   2\n  Lifts      0\n")
+}
+
+fn tightest_sections(job: Job, clearance: Clearance, lifting: Lifting?) -> List<Section> {
+  cut(job, Settings { memory: 0, clearance, lifting }) catch TooLarge(e) {
+    cut(job, Settings { memory: e.least_memory, clearance, lifting })
   }
 }
 
@@ -100,7 +124,8 @@ test "a model mill reaches each section's lowest Z, and never goes down past it"
 ) {
   source = job_of(setup, steps + steps)
   job = Job.read(source)
-  for section in tightest_sections(job, Clearance { height: 5, units: :millimeters }) {
+  clearance = Clearance { height: 5, units: :millimeters }
+  for section in tightest_sections(job, clearance, each(none, at_fifty)) {
     var mill = Mill { habits }
     mill.run(section.bytes.utf8_lossy())
     (_, some(rest)) = details(job, section, 0).cut_text("Lowest Z") else panic("it has that row")
