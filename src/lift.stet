@@ -9,6 +9,23 @@ pub data Lifting {
   no_lift: List<u32> = [],  // the tools that can't come straight up
 }
 
+// Tool numbers with commas between them.
+pub data ToolList { tools: List<u32> }
+
+pub ToolList is Shown {
+  fn text(self) -> Text { @tools.map(tool => "{tool}").join(",") }
+}
+
+pub ToolList is FromText {
+  misfit = "must be tool numbers with commas between them, such as 5,12"
+
+  fn read(text: Str) -> ToolList? {
+    var tools = List<u32>()
+    for digits in text.split(',') { tools.push(try u32.of(try digits.parse_digits(10))) }
+    ToolList { tools }
+  }
+}
+
 // The tool goes straight up to `height`, and the next section brings it back down at `feed`.
 pub data Lift { height: Number, feed: Positive }
 

@@ -65,3 +65,9 @@ test "the height is the clearance in the job's units, rounded up to a step" {
 test "there's no lift to a height that has too many digits" {
   expect lift_height(in_a_cut, each("999999999.9991mm", "999999999in")) is none
 }
+
+test "a list of tools has only their numbers, and commas between them" {
+  expect ToolList.read("5,012,0")?.tools == [5, 12, 0]
+  expect ToolList.read(each("", "5,", ",5", "5,,12", "5, 12", "T5", "-5", "5.5", "4294967301"))
+    is none
+}

@@ -6,6 +6,7 @@ import system
 import ./audit
 import ./clearance { Clearance }
 import ./job { Job }
+import ./lift { Lifting, ToolList }
 import ./number { Positive }
 import ./sections { Section, Settings }
 import ./sheet { sheet }
@@ -35,6 +36,14 @@ spec fn are_as_asked(settings: Settings, options: Options) -> Bool {
     and settings.clearance.units == options.clearance.units
     and settings.clearance.whole_units == options.whole_units
     and settings.spin_up == options.spin_up
+    and settings.lifting?.feed == options.lift
+    and (if settings.lifting is some(lifting) {
+      every list in options.no_lift {
+        every tool in list.tools { lifting.no_lift.has(tool) }
+      }
+    } else {
+      true
+    })
 }
 
 // Each section has a file of its own, in order, and the sheet comes last.
@@ -52,12 +61,14 @@ claim never uses files except [files.read, save]
 // Cuts a G-code job into sections that fit a controller's memory.
 data Options {
   job: cli.FileOrDash,
-  out: cli.File,         // a new or empty folder for the results
-  memory: Memory,        // the largest file that the controller holds
-  clearance: Clearance,  // the lowest Z that clears everything, such as 5mm or 0.2in
-  spin_up: Positive?,    // add G4 with this P after restarting the spindle
-  whole_units: Bool,     // the controller reads Z5, with no point, as Z5.0
-}
+  out: cli.File,            // a new or empty folder for the results
+  memory: Memory,           // the largest file that the controller holds
+  clearance: Clearance,     // the lowest Z that clears everything, such as 5mm or 0.2in
+  spin_up: Positive?,       // add G4 with this P after restarting the spindle
+  whole_units: Bool,        // the controller reads Z5, with no point, as Z5.0
+  lift: Positive?,          // lift the tool where it must, and go back down with this F
+  no_lift: List<ToolList>,  // never lift these tools, such as 5,12
+} where no_lift.is_empty() or lift is not none, "--no-lift needs --lift"
 
 // This has the upper limit of a Size. If it were one, --help would give its lower bound of 0 too.
 type Memory = Int where 1 <= it <= 1 << 56
@@ -67,7 +78,9 @@ Options is cli.Cli {
   out as "-o --out FOLDER",
   memory as "-m --memory BYTES",
   clearance as "-c --clearance HEIGHT",
-  spin_up as "--spin-up P"
+  spin_up as "--spin-up P",
+  lift as "--lift FEED",
+  no_lift as "--no-lift TOOLS"
 }
 
 type Failure = refused(Text) | unreadable(Text) | unsaved(Text)
@@ -115,6 +128,10 @@ fn run(options: Options) {
     memory: options.memory,
     clearance: Clearance { ..options.clearance, whole_units: options.whole_units },
     spin_up: options.spin_up,
+    lifting: options.lift.map(feed => Lifting {
+      feed,
+      no_lift: options.no_lift.flat_map(list => list.tools),
+    }),
   }
 
   job = Job.read(source) catch e { fail Failure.refused("{e}") }
@@ -127,9 +144,13 @@ fn run(options: Options) {
   save(options.out.path(), files) catch e { fail Failure.unsaved("can't save {options.out}: {e}") }
 
   for warning in concerns { io.print_error("gcut: warning: {warning}") }
-  Console.print(
-    "Wrote {parts.size.with_noun("section", "sections")}. Review {sheet_name} before you run any."
-  )
+  Console.print("Wrote {totals(parts)}. Review {sheet_name} before you run any.")
+}
+
+fn totals(parts: [Section]) -> Text {
+  count = parts.size.with_noun("section", "sections")
+  lifts = sections.lift_count(parts)
+  if lifts == 0 { count } else { "{count}, with {lifts.with_noun("lift", "lifts")}" }
 }
 
 fn report(exit_code: u8, message: Str) -> u8 {

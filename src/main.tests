@@ -2,7 +2,7 @@
 import server/scenarios {
   CommandResult, check_all_or_nothing, check_concurrent, read_file, run_command, write_file,
 }
-import ./helpers { two_slots }
+import ./helpers { finishing_pass, two_slots, zigzag }
 
 const cut_in_two = "job.nc --out out --memory 200 --clearance 5mm"
 
@@ -147,6 +147,92 @@ test "a second work offset gets a warning, on the sheet and on standard error" w
     expect run_command("job.nc --out o --memory 150 --clearance 5mm")
       == CommandResult { stdout: wrote_two, stderr: "gcut: warning: {warning}" }
     expect read_file("o/sheet.txt") is some(review) and review.contains("[ ] {warning}")
+  })
+}
+
+const wrote_one_lift = "Wrote 2 sections, with 1 lift. Review sheet.txt before you run any.\n"
+
+fn saved(name: Str) -> Text { read_file("o/{name}") else panic("{name} was saved") }
+
+test "with --lift, a pass that's too long is lifted out of" with scenarios {
+  with_tool(() => {
+    write_file("job.nc", finishing_pass())
+    expect run_command("job.nc --out o --memory 160 --clearance 5mm --lift 50.")
+      == CommandResult { stdout: wrote_one_lift }
+    expect saved("section-001.nc").ends_with("\nX10. Y16.\nG90 G0 Z5.\nM5\nM9\nM30\n")
+    expect saved("section-002.nc").starts_with(
+      "(SECTION 2)\nG21\nG90\nT3 M6\nG0 Z5.\nS8000 M3\nX10. Y16.\nG1 Z-1. F50.\nF100.\nX40. Y17.\n"
+    )
+    expect saved("sheet.txt").contains("Starts at   X10. Y16. Z-1.\n  Lowest Z    Z-1.\n")
+  })
+}
+
+test "the feed is written with a point only if it was given one" with scenarios {
+  with_tool(() => {
+    write_file("job.nc", finishing_pass())
+    expect run_command("job.nc -o o -m 140 -c 5mm --lift 50") == CommandResult {
+      stdout: "Wrote 3 sections, with 2 lifts. Review sheet.txt before you run any.\n",
+    }
+
+    expect saved("section-002.nc").contains("\nG1 Z-1. F50\n")
+  })
+}
+
+test "an incremental job in inches is lifted to a height that's rounded up" with scenarios {
+  with_tool(() => {
+    start = "G20 G90 G54\nG91 G28 Z0.\nT3 M6\nS8000 M3\nG90 G0 X0. Y0.\nG43 H3 Z0.1 M8\n"
+      + "G91 G1 Z-0.15 F10.\n"
+    half = "X1.25 Y0.01\nX-1.25 Y0.01\n".repeat(4)
+    write_file("job.nc", "{start}{half}{half}G90 G0 Z1.\nM30\n")
+    expect run_command("job.nc -o o -m 230 -c 5mm --lift 4. --spin-up 2. --no-lift 5,12")
+      == CommandResult { stdout: wrote_one_lift }
+    expect saved("section-001.nc") == "(SECTION 1)\n{start}{half}G90 G0 Z0.1969\nM5\nM9\nM30\n"
+    expect saved("section-002.nc").starts_with(
+      "(SECTION 2)\nG20\nG91 G28 Z0.\nG90 G54\nT3 M6\nG0 G43 H3 Z0.1969\nS8000 M3\nG4 P2.\n"
+        + "X0. Y0.08\nM8\nG1 Z-0.05 F4.\nG91 F10.\n"
+    )
+  })
+}
+
+test "three sections with no lift are better than two with one" with scenarios {
+  with_tool(() => {
+    pass = "G1 Z-1. F100.\n{zigzag(8)}G0 Z5.\n"
+    write_file("job.nc", "G21 G90\nT1 M6\nT2\nS8000 M3\nG0 X0. Y0. Z5.\n{pass.repeat(3)}M30\n")
+    expect run_command("job.nc --out o --memory 240 --clearance 5mm --lift 50.")
+      == CommandResult { stdout: "Wrote 3 sections. Review sheet.txt before you run any.\n" }
+    expect saved("section-002.nc")
+      .starts_with("(SECTION 2)\nG21\nG90\nT1\nM6\nG0 Z5.\nS8000 M3\nX40. Y17.\nT2\nF100.\n")
+  })
+}
+
+test "a job is still refused where no lift is allowed, or none would fit" with scenarios {
+  with_tool(() => {
+    (source, options, reason) = each(
+      (finishing_pass(), "-m 160 --no-lift 7,3", "at least 215 bytes"),
+      (finishing_pass(), "-m 160 --no-lift 3 --no-lift 7", "at least 215 bytes"),
+      (finishing_pass().replace("S8000 M3", "S8000 M5"), "-m 160", "at least 212 bytes"),
+      (finishing_pass().replace("Z-1.", "Z7"), "-m 160", "--whole-units"),
+      (finishing_pass(), "-m 100", "at least 103 bytes"),
+    )
+
+    write_file("job.nc", source)
+    refused = run_command("job.nc -o o -c 5mm --lift 50. {options}")
+    expect refused.exit_code == 1 and refused.stdout == "" and refused.stderr.contains(reason)
+    expect read_file("o/section-001.nc") is none and read_file("o/sheet.txt") is none
+  })
+}
+
+test "a wrong feed or list of tools, or a list with no --lift, exits with 2" with scenarios {
+  with_tool(() => {
+    wrong = each(
+      "--lift 0",
+      "--lift -5",
+      "--lift fast",
+      "--lift 5 --no-lift 5,",
+      "--lift 5 --no-lift=",
+      "--no-lift 5",
+    )
+    expect run_command("{cut_in_two} {wrong}").exit_code == 2
   })
 }
 
