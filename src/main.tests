@@ -167,6 +167,16 @@ test "with --lift, a pass that's too long is lifted out of" with scenarios {
   })
 }
 
+test "without --lift, that pass is refused, and the option is named" with scenarios {
+  with_tool(() => {
+    write_file("job.nc", finishing_pass())
+    refused = run_command("job.nc --out o --memory 160 --clearance 5mm")
+    expect refused.exit_code == 1 and refused.stdout == ""
+    expect refused.stderr.contains("--lift allows a cut after line 5.")
+    expect read_file("o/section-001.nc") is none and read_file("o/sheet.txt") is none
+  })
+}
+
 test "the feed is written with a point only if it was given one" with scenarios {
   with_tool(() => {
     write_file("job.nc", finishing_pass())
@@ -270,6 +280,7 @@ test "a job that can't fit is refused, and nothing is written" with scenarios {
     expect run_command("job.nc -o out -m 200 -c 26mm") == failure(
       1,
       "lines 3 to 15 don't fit in a section of 200 bytes, and have no place to cut at or above 26mm."
+        + " If the tool can come straight up, --lift allows a cut after line 8."
         + " The job needs a memory of at least {whole_size} bytes.",
     )
 

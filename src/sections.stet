@@ -173,6 +173,7 @@ pub fn cut(job: Job, settings: Settings) -> List<Section> {
       near_miss: near_miss(job, stuck, settings.clearance),
       mixed_line: mixed_line(job, stuck),
       whole_units_line: whole_units_line(job, stuck, settings.clearance),
+      lift_line: lift_line(job, stuck, settings),
     }
   }
 }
@@ -343,6 +344,7 @@ pub data TooLarge {
   near_miss: NearMiss?,
   mixed_line: Int?,
   whole_units_line: Int?,
+  lift_line: Int?,
 }
 
 // A line after which Z is high enough, but something else prevents a cut.
@@ -350,8 +352,9 @@ pub data NearMiss { line: Int, obstacle: Obstacle }
 
 pub TooLarge is Shown {
   fn text(self) -> Text {
+    or_lift = if @settings.lifting is none { "" } else { ", or to lift the tool" }
     var message = "lines {@first_line} to {@last_line} don't fit in a section of {@settings.memory}"
-      + " bytes, and have no place to cut at or above {@settings.clearance}."
+      + " bytes, and have no place to cut at or above {@settings.clearance}{or_lift}."
     if @near_miss is some(miss) {
       message += " Z is high enough after line {miss.line}, but {miss.obstacle.message}."
     }
@@ -362,6 +365,10 @@ pub TooLarge is Shown {
 
     if @whole_units_line is some(line) {
       message += " If the controller reads Z5 as Z5.0, --whole-units allows a cut after line {line}."
+    }
+
+    if @lift_line is some(line) {
+      message += " If the tool can come straight up, --lift allows a cut after line {line}."
     }
 
     "{message} The job needs a memory of at least {@least_memory} bytes."
@@ -415,4 +422,15 @@ fn whole_units_line(job: Job, stuck: Stuck, clearance: Clearance) -> Int? {
   with_flag = Clearance { ..clearance, whole_units: true }
   lines = job.lines[stuck.from..stuck.to - 1]
   lines.first_where(line => with_flag.allows_cut(line.after, uses_lengths))?.number
+}
+
+// The first of the lines after which --lift would allow a lift, if it wasn't given.
+fn lift_line(job: Job, stuck: Stuck, settings: Settings) -> Int? {
+  if settings.lifting is not none { return none }
+  uses_lengths = job.uses_tool_lengths()
+  at_any_feed = Lifting { feed: Number { value: 1, has_point: true } }
+  lines = job.lines[stuck.from..stuck.to - 1]
+  lines.first_where(
+    line => at_any_feed.lift_from(line.after, settings.clearance, uses_lengths) is not none
+  )?.number
 }

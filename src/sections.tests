@@ -47,7 +47,8 @@ test "the added lines end as the job's do" {
 test "a refusal names the lines that don't fit, and the least memory that would do" {
   expect refusal(two_slots, 173)
     == "lines 12 to 14 don't fit in a section of 173 bytes, and have no place to cut at or above"
-      + " 5mm. The job needs a memory of at least 174 bytes."
+      + " 5mm. If the tool can come straight up, --lift allows a cut after line 12."
+      + " The job needs a memory of at least 174 bytes."
   expect refusal(two_slots, 174) == "accepted"
 }
 
@@ -98,6 +99,24 @@ test "the least memory allows for lifts, and counts their lines" {
   expect refusal(finishing_pass(), 102, at_fifty).contains("at least 103 bytes")
   expect refusal(finishing_pass(), 103, at_fifty) == "accepted"
   expect texts(finishing_pass(), 103, at_fifty).size > 10
+}
+
+test "a refusal only names --lift if that would allow a lift among the lines at fault" {
+  plunge = "G0 X0. Y0. Z5.\nG1 Z-1. F100.\n"
+  source = each(
+    "G21 G90\n{plunge}{zigzag(20)}M30",
+    "G21 G90 M3\n{plunge}M5 Z5.\n{plunge}{zigzag(20)}M30",
+    "G21 G90\n{plunge}{zigzag(20)}Z5.\nM3\n{plunge}X1.\nM30",
+    "G21 G90\n{plunge}{zigzag(20)}M3",
+  )
+
+  expect refusal(source, 160).contains("don't fit") and not refusal(source, 160).contains("lift")
+}
+
+test "with --lift, a refusal says that there's no place for one either" {
+  expect refusal(finishing_pass(), 100, at_fifty)
+    == "lines 7 to 7 don't fit in a section of 100 bytes, and have no place to cut at or above 5mm,"
+      + " or to lift the tool. The job needs a memory of at least 103 bytes."
 }
 
 test "a lift's lines end as the job's do" {
