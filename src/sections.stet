@@ -222,7 +222,7 @@ fn find_starts(job: Job, settings: Settings) -> List<Start> {
 
 // Leaves out the starts that `pack` shouldn't use, since it only saves sections. If the job can't
 // fit, they're all kept, to find the lines at fault and the least memory.
-fn with_fewest_lifts(job: Job, take starts: [Start], memory: Size) -> List<Start> {
+fn with_fewest_lifts(job: Job, take starts: List<Start>, memory: Size) -> List<Start> {
   require starts.size > 0
   claim result.size > 0 and result[0] == starts[0]
   claim every i in 1..result.size {
@@ -274,7 +274,7 @@ fn pack(job: Job, starts: [Start], memory: Size) -> List<Section> {
   closing = closing_of(job)
   last_closing = if job.has_end() { job.tail } else { closing }
 
-  // The proof of the layout is slow without this step and the one on `top`.
+  // The proofs of the layout and the size are slow without this step and the two in the loop.
   prove closing == closing_stops(job)
 
   var sections = List<Section>(), current = 0
@@ -299,13 +299,10 @@ fn pack(job: Job, starts: [Start], memory: Size) -> List<Section> {
     current = best_start_after(job, starts, current, limit)
       else fail Stuck { from, to: starts.get(current + 1)?.place else job.lines.size }
     Start { place: to, way_up, .. } = starts[current]
-    sections.push(Section {
-      from,
-      to,
-      opening,
-      way_up,
-      bytes: framed(top, job.text_between(from, to), way_up, closing),
-    })
+    bytes = framed(top, job.text_between(from, to), way_up, closing)
+    section = Section { from, to, opening, way_up, bytes }
+    prove section.bytes.size <= memory and is_laid_out(section, sections.size, job)  // See above.
+    sections.push(section)
   }
 }
 
