@@ -328,6 +328,7 @@ test "no other choice of cuts needs fewer lifts, fewer sections or less memory" 
   spare: u8,
   waits: Bool,
 ) {
+  set_time_limit(120s)
   job = Job.read(framing.around(repeated_job(setup, steps)))
   settings = tight_settings(job, setup, spare, waits, each(none, at_fifty))
   starts = find_starts(job, settings)
