@@ -9,6 +9,7 @@
 6. I get all of a job's sections or none, and never a mix with those of another run.
 7. If my job ever sends Z home, no opening changes tools before sending Z home. That trip goes straight up, and is an opening's only move besides its return to the cut.
 8. Below the clearance height, an added move only goes straight up, or feeds straight down at `--lift`'s feed, with the same tool and the spindle running, to exactly the point that it was lifted from. A tool in `--no-lift` is never lifted.
+9. In any sections that I get, each line that I listed in `--cut-after` is the last job line of a section. A line that can't be, under the rules above, refuses the job.
 
 ## Other rules
 - A job is refused if it moves before stating its units, G90 or G91, and a motion code, or if it cuts with no feed rate. G28 needs none of those.
@@ -25,8 +26,12 @@
 - A spindle at S0 isn't running. One that was started with no S is, since its speed may be set by hand.
 - With `--no-lift`, there's no lift until the job has loaded a tool. If that option is given twice, both lists count.
 - A lift goes up to the clearance height, rounded up to 0.001mm or 0.0001in, and written with a point. There's no lift if that takes more than 9 digits before the point.
-- A job gets the fewest lifts, and then the fewest sections. If it fits without a lift, `--lift` doesn't change its sections.
+- A job gets the fewest lifts, and then the fewest sections, among the ways that cut after every listed line. If one of those ways has no lift, `--lift` doesn't change its sections.
 - With `--lift`, the sheet counts the lifts even if there are none.
+- A line in `--cut-after` needs all that any cut does. If the tool is down there, it needs `--lift` and all that a lift does, and counts as a lift even if the job would fit without one.
+- A listed line needs a command after it, so a comment after the job's last command is refused, even in a job with no M2 or M30.
+- A fault in the job itself is reported before a listed line that can't end a section, and that before a lack of memory.
+- A list of lines has only digits and commas. A number too large for a signed 64-bit integer makes it malformed.
 - Each section has the job's own `%` marks and O number, if any, and a comment with its section number.
 - Blank lines, spaces around a line and comments after the end are dropped. If any line ends in CR LF, every line written does.
 - A section's lowest Z on the sheet counts its opening, and the point that a G28 goes home by way of. If a line may go down to a height that isn't known, the sheet names that line instead.
