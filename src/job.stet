@@ -28,12 +28,21 @@ pub type Job {
   // The lines to share out among the sections, as they'll be written.
   pub readonly body: List<u8> = [],
   pub readonly lines: List<Line> = [],
+
+  // The place after the last command. In a job with no M2 or M30, comments may follow it.
+  commands_end: Size = 0,
+
+  // How many lines the file has, and the numbers of its % and O lines.
+  file_lines: Int = 0,
+  framing_lines: List<Int> = [],
 }
   claim @newline == "\n" or @newline == "\r\n"
 
   // What surrounds a section has no command.
   claim is_head(@head, @newline)
   claim @tail.is_empty() or @tail == "%".bytes + @newline
+
+  claim @commands_end <= @lines.size
 
   // The body is the lines, end to end.
   claim @body.size == start_of(@lines, @lines.size)
@@ -80,6 +89,31 @@ pub fn Job.text_between(self, from: Size, to: Size) -> [u8] {
   @body[@offset_at(from)..@offset_at(to)]
 }
 
+// Why a line of the file has no place after it where one section could give way to another.
+pub table NoPlace | message: Str {
+  past_end        | "it's past the end of the file"
+  framing         | "it's a % or O line"
+  blank           | "it's blank"
+  last_command    | "it's the job's last command"
+  after_commands  | "it comes after the job's last command"
+}
+
+// The place just after the file's line with this number. A command has to follow it.
+pub fn Job.place_after(self, number: Int) -> Size {
+  claim if succeeds {
+    0 < result < @lines.size and @lines[result - 1].number == number
+  }
+
+  place = @lines.partition_point(line => line.number <= number)
+  is_kept = @lines.get(place - 1)?.number == number
+  if is_kept and place < @commands_end { return place }
+  if is_kept and place == @commands_end { fail NoPlace.last_command }
+  if number > @file_lines { fail NoPlace.past_end }
+  if @framing_lines.has(number) { fail NoPlace.framing }
+  if place < @commands_end { fail NoPlace.blank }
+  fail NoPlace.after_commands
+}
+
 // Whether the job has its own M2 or M30.
 pub fn Job.has_end(self) -> Bool {
   claim result == (@lines.last() is some(line) and line.after.has_ended)
@@ -112,12 +146,13 @@ table Misplaced | message: Str {
 type Reader {
   job: Job,
   name_line: List<u8>? = none,
-  has_commands: Bool = false,
   has_opening_mark: Bool = false,
   has_closing_mark: Bool = false,
 }
   claim @job.head.is_empty() and @job.tail.is_empty()
   claim if @name_line is some(line) { is_name(line) }
+
+fn Reader.has_commands(self) -> Bool { @job.commands_end > 0 }
 
 const byte_order_mark: [u8] = [0xef, 0xbb, 0xbf]
 
@@ -185,7 +220,10 @@ pub fn Job.read(source: [u8]) -> Job {
     }
   }
 
-  if not reader.has_commands { fail BadJob.no_commands }
+  if not reader.has_commands() { fail BadJob.no_commands }
+
+  // A line end at the end of the file doesn't begin another line.
+  reader.job.file_lines = if source.ends_with("\n") { number - 1 } else { number }
   reader.finish()
 }
 
@@ -205,12 +243,13 @@ fn Reader.add(edit self, number: Int, line: [u8]) {
 
   if line.is_empty() { return }
   if line == "%".bytes {
-    if @has_commands or @has_opening_mark {
+    if @has_commands() or @has_opening_mark {
       @has_closing_mark = true
     } else {
       @has_opening_mark = true
     }
 
+    @job.framing_lines.push(number)
     return
   }
 
@@ -218,14 +257,15 @@ fn Reader.add(edit self, number: Int, line: [u8]) {
   if @has_closing_mark or @job.has_end() {
     if not line_words.is_empty() { fail Misplaced.after_end }
   } else if line_words.any(word => word.letter == 'O') {
-    if @has_commands or @name_line is not none or line_words.size > 1 {
+    if @has_commands() or @name_line is not none or line_words.size > 1 {
       fail Misplaced.program_name
     }
 
     @name_line = copy line
+    @job.framing_lines.push(number)
   } else {
     @job.push(number, line, Block.of(line_words))
-    @has_commands = @has_commands or not line_words.is_empty()
+    if not line_words.is_empty() { @job.commands_end = @job.lines.size }
   }
 }
 

@@ -88,3 +88,25 @@ test refusal {
   "X"        => "line 1: X needs a number with at most 9 digits on each side of its point"
   "G21 ("    => "line 1: a comment has no closing parenthesis"
 }
+
+test "the place after a line is found by its number in the file" {
+  newline = each("\n", "\r\n")
+  job = Job.read("%\n(FIRST)\nO1\nG21\n\n(MEASURE)\nG90\nM30\n".replace("\n", newline))
+  expect [2, 4, 6, 7].map(number => job.place_after(number)) == [1, 2, 3, 4]
+}
+
+test "a line that no section holds, or that no command follows, has no place after it" {
+  job = Job.read("%\nO1\n\nG21\n \t\nG90\nM30\n(DONE)\n%{each("", "\n", "\r\n")}")
+  expect job.place_after(each(1, 2, 9)) fails :framing
+  expect job.place_after(each(3, 5)) fails :blank
+  expect job.place_after(7) fails :last_command
+  expect job.place_after(8) fails :after_commands
+  expect job.place_after(each(10, Int.max_value())) fails :past_end
+}
+
+test "in a job with no end, comments don't count as a command that follows" {
+  job = Job.read("G21\nG90\n(ONE)\n(TWO)\n")
+  expect job.place_after(1) == 1
+  expect job.place_after(2) fails :last_command
+  expect job.place_after(each(3, 4)) fails :after_commands
+}
