@@ -9,6 +9,9 @@ pub data Lifting {
   no_lift: List<u32> = [],  // the tools that can't come straight up
 }
 
+// For asking whether --lift would help, which doesn't depend on its feed.
+pub const at_any_feed = Lifting { feed: Number { value: 1, has_point: true } }
+
 // Tool numbers with commas between them.
 pub data ToolList { tools: List<u32> }
 
@@ -59,8 +62,23 @@ pub fn Lifting.lift_from(self, state: Machine, clearance: Clearance, uses_length
   }
 
   if not clearance.is_above(state) or obstacle(state, uses_lengths) is not none { return none }
-  if not state.is_spindle_running() or state.feed is none or @forbids(state.tool) { return none }
+  if @hindrance(state) is not none { return none }
   Lift { height: try clearance.height_in(try state.units), feed: @feed }
+}
+
+// Why a tool that's down can't be lifted, at a place that has all else that a cut needs.
+pub table Hindrance | message: Str {
+  still_spindle     | "the spindle isn't running"
+  no_feed           | "the job hasn't stated a feed"
+  listed_tool       | "the tool is in --no-lift"
+  unknown_tool      | "the job hasn't loaded a tool, so it may be one in --no-lift"
+}
+
+pub fn Lifting.hindrance(self, state: Machine) -> Hindrance? {
+  if not state.is_spindle_running() { return :still_spindle }
+  if state.feed is none { return :no_feed }
+  if not @forbids(state.tool) { return none }
+  if state.tool is none { :unknown_tool } else { :listed_tool }
 }
 
 // Until the job loads a tool, the one in the spindle could be any of those listed.

@@ -2,7 +2,7 @@
 // fewest sections.
 import ./clearance { Clearance, Obstacle, can_resume, is_raised, is_rounded_up, obstacle }
 import ./job { Job }
-import ./lift { Lift, Lifting, may_lift }
+import ./lift { Lift, Lifting, at_any_feed, may_lift }
 import ./machine { Machine }
 import ./number { Number }
 import ./opening {
@@ -425,7 +425,6 @@ fn whole_units_line(job: Job, stuck: Stuck, clearance: Clearance) -> Int? {
 fn lift_line(job: Job, stuck: Stuck, settings: Settings) -> Int? {
   if settings.lifting is not none { return none }
   uses_lengths = job.uses_tool_lengths()
-  at_any_feed = Lifting { feed: Number { value: 1, has_point: true } }
   lines = job.lines[stuck.from..stuck.to - 1]
   lines.first_where(
     line => at_any_feed.lift_from(line.after, settings.clearance, uses_lengths) is not none

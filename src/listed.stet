@@ -1,0 +1,52 @@
+// The lines that the user lists in --cut-after, and why one of them can't end a section.
+import ./clearance { Clearance, obstacle }
+import ./job { Job }
+import ./lift { Lifting, at_any_feed }
+import ./machine { Machine }
+
+pub data CannotEnd { line: Int, reason: Text }
+
+pub CannotEnd is Shown {
+  fn text(self) -> Text { "line {@line} can't end a section: {@reason}" }
+}
+
+// Fails for the lowest of the lines that allows neither a cut nor a lift after it.
+pub fn check(job: Job, numbers: Set<Int>, clearance: Clearance, lifting: Lifting?) {
+  uses_lengths = job.uses_tool_lengths()
+  for line in numbers.keys().sorted() {
+    place = job.place_after(line) catch e { fail CannotEnd { line, reason: e.message } }
+    state = job.machine_at(place)
+    if clearance.allows_cut(state, uses_lengths) { continue }
+    if lifting is some(allowed) and allowed.lift_from(state, clearance, uses_lengths) is not none {
+      continue
+    }
+
+    fail CannotEnd { line, reason: why_not(state, clearance, lifting, uses_lengths) }
+  }
+}
+
+// Explains a state that allows neither a cut nor a lift.
+fn why_not(state: Machine, clearance: Clearance, lifting: Lifting?, uses_lengths: Bool) -> Text {
+  z = state.position.z else return "Z isn't known there"
+  in_the_way = obstacle(state, uses_lengths)?.message
+  if clearance.is_met_by(state) {
+    return "Z is high enough, but {in_the_way else panic("something prevents a cut")}"
+  }
+
+  if not clearance.is_above(state) {
+    doubt = "Z{z} has no point, and may be below the clearance height of {clearance}"
+    with_flag = Clearance { ..clearance, whole_units: true }
+    if not with_flag.allows_cut(state, uses_lengths) { return doubt }
+    return "{doubt}. If the controller reads Z5 as Z5.0, --whole-units allows a cut there."
+  }
+
+  too_low = "Z{z} is below the clearance height of {clearance}"
+  if lifting is some(allowed) {
+    // The only other thing that a lift needs is a height that can be written.
+    cause = in_the_way else allowed.hindrance(state)?.message else "that height has too many digits"
+    return "{too_low}, and there's no lift, since {cause}"
+  }
+
+  if at_any_feed.lift_from(state, clearance, uses_lengths) is none { return too_low }
+  "{too_low}. If the tool can come straight up, --lift allows a cut there."
+}
