@@ -4,7 +4,13 @@
 // that of section 9, so a lift that saves a section may be what lets a later one fit.
 
 // Where one section could end and the next begin, with the bytes that each would need there.
-pub data Place { offset: Size, closing: Size, opening: Size, is_lift: Bool }
+pub data Place {
+  offset: Size,
+  closing: Size,
+  opening: Size,
+  is_lift: Bool,
+  is_required: Bool = false,  // every plan has to cut here
+}
 
 // The latest comes first, so that plans can share their earlier cuts.
 type Cuts = no_cuts | cut(index: Size, earlier: Frozen<Cuts>)
@@ -38,9 +44,9 @@ fn search(places: [Place], end: Place, room: Int, width: Int) -> Plan? {
     Plan { lifts: 0, sections: 1, limit: room - digits(1), cuts, is_estimate: false },
   ]
   for index, place in places {
-    for plan in take best_ending_at(place, open, width) {
-      open.push(plan.cut_at(index, place, room))
-    }
+    ending = best_ending_at(place, open, width)
+    if place.is_required { open.clear() }
+    for plan in take ending { open.push(plan.cut_at(index, place, room)) }
 
     open.retain(plan => plan.limit >= place.offset)
     open.sort_by(plan => (plan.lifts, plan.sections, -plan.limit))

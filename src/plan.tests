@@ -12,6 +12,13 @@ fn places_after(stretches: [Stretch]) -> List<Place> {
   })
 }
 
+fn requiring(take places: List<Place>, picks: [u8]) -> List<Place> {
+  if places.is_empty() { return places }
+  var marked = places
+  for pick in picks { marked[pick % marked.size].is_required = true }
+  marked
+}
+
 fn clear_at(offset: Size) -> Place { Place { offset, closing: 0, opening: 0, is_lift: false } }
 fn lift_at(offset: Size) -> Place { Place { ..clear_at(offset), is_lift: true } }
 
@@ -25,8 +32,12 @@ fn fewest_lifts_and_sections(places: [Place], end: Place, room: Int) -> (Int, In
   for number in 1..=places.size + 1 {
     earlier = replace(edit reached, [])
     for to in places + [end] {
+      // A section can't run past a required place.
+      earliest =
+        places.last_where(place => place.is_required and place.offset < to.offset)?.offset else 0
       fewest = earlier
-          .filter(((from, _)) => from.offset < to.offset and section_fits(number, from, to, room))
+          .filter(((from, _)) => earliest <= from.offset < to.offset)
+          .filter(((from, _)) => section_fits(number, from, to, room))
           .map(((_, lifts)) => lifts)
           .min()
         else continue
@@ -41,8 +52,10 @@ fn fewest_lifts_and_sections(places: [Place], end: Place, room: Int) -> (Int, In
 test "no other choice of cuts has fewer lifts, or as few and fewer sections" (
   stretches: List<Stretch>,
   spare: Few,
+  picks: List<u8>,
 ) {
-  places = places_after((stretches + stretches + stretches).first_items(60))
+  free = places_after((stretches + stretches + stretches).first_items(60))
+  places = each(free, requiring(free, picks.first_items(5)))
   end = clear_at((places.last()?.offset else 0) + 1)
   room = 7 + spare + each(0, 4)
   fewest = fewest_lifts_and_sections(places, end, room)
@@ -56,6 +69,7 @@ test "no other choice of cuts has fewer lifts, or as few and fewer sections" (
     expect section_fits(number, ends[number - 1], ends[number], room)
   }
 
+  expect places.all(place => not place.is_required or ends.has(place))
   expect fewest == (ends.count(place => place.is_lift), cuts.size + 1)
 }
 
@@ -84,4 +98,17 @@ test "a lift that saves a section is made if it saves as many lifts later" {
 
 test "a job that no number of lifts would fit has no plan" {
   expect best_cuts(pairs_of_sections(5), clear_at(999), room: 100) is none
+}
+
+test "a required cut that lengthens a section's number is made up for with a lift" {
+  places = requiring(pairs_of_sections(3), [0, 1])
+  cuts = best_cuts(places, clear_at(639), room: 100) else panic("it fits")
+  expect cuts[..2] == [0, 1] and cuts.size == 8
+  expect cuts.count(index => places[index].is_lift) == 2
+}
+
+test "there's no plan if a required place has no room for its closing" {
+  place = Place { ..lift_at(50), closing: 50 }
+  expect best_cuts([place], clear_at(60), room: 100) == []
+  expect best_cuts(requiring([place], [0]), clear_at(60), room: 100) is none
 }
