@@ -1,8 +1,9 @@
-// Cuts a job into sections that fit the controller's memory, with the fewest lifts and then the
-// fewest sections.
+// Cuts a job into sections that fit the controller's memory, after each line that the user lists,
+// and otherwise with the fewest lifts and then the fewest sections.
 import ./clearance { Clearance, Obstacle, can_resume, is_raised, is_rounded_up, obstacle }
 import ./job { Job }
 import ./lift { Lift, Lifting, at_any_feed, may_lift }
+import ./listed
 import ./machine { Machine }
 import ./number { Number }
 import ./opening {
@@ -15,6 +16,7 @@ pub data Settings {
   clearance: Clearance,
   spin_up: Number? = none,
   lifting: Lifting? = none,
+  cut_after: Set<Int> = Set(),  // the lines of the file that have to end a section
 }
 
 pub fn Settings.lift_from(self, state: Machine, uses_lengths: Bool) -> Lift? {
@@ -38,7 +40,7 @@ pub fn file_name(index: Size, count: Size) -> Text {
 
 // A place where a section could begin, and the opening that it would need. If the tool is down
 // there, the section before has to end with `way_up`.
-data Start { place: Size, opening: Text, way_up: Text = "" }
+data Start { place: Size, opening: Text, way_up: Text = "", is_listed: Bool = false }
 
 // The lines between these two places have no cut among them, and don't fit in one section.
 data Stuck { from: Size, to: Size }
@@ -162,6 +164,7 @@ pub fn cut(job: Job, settings: Settings) -> List<Section> {
     }
   }
 
+  listed.check(job, settings.cut_after, settings.clearance, settings.lifting)
   var starts = find_starts(job, settings)
   if settings.lifting is not none { starts = with_fewest_lifts(job, starts, settings.memory) }
   pack(job, starts, settings.memory) catch stuck {
@@ -206,13 +209,19 @@ fn find_starts(job: Job, settings: Settings) -> List<Start> {
   var starts: List<Start> = [Start { place: 0, opening: "" }]
   for place in 1..job.lines.size {
     state = job.machine_at(place)
+    is_listed = settings.cut_after.has(job.lines[place - 1].number)
     if settings.clearance.allows_cut(state, uses_lengths) {
-      starts.push(Start { place, opening: opening_text(state, style, none, job.newline) })
+      starts.push(Start {
+        place,
+        opening: opening_text(state, style, none, job.newline),
+        is_listed,
+      })
     } else if settings.lift_from(state, uses_lengths) is some(lift) {
       starts.push(Start {
         place,
         opening: opening_text(state, style, lift, job.newline),
         way_up: way_up_text(lift, job.newline),
+        is_listed,
       })
     }
   }
@@ -231,8 +240,8 @@ fn with_fewest_lifts(job: Job, take starts: List<Start>, memory: Size) -> List<S
 
   first = starts[..1]
   later = starts[1..]
-  clear = first + later.filter(start => start.way_up.is_empty())
-  if fits(job, clear, memory) { return clear }
+  clear_or_listed = first + later.filter(start => start.way_up.is_empty() or start.is_listed)
+  if fits(job, clear_or_listed, memory) { return clear_or_listed }
 
   stops = closing_of(job).size
   places = later.map(start => Place {
@@ -240,6 +249,7 @@ fn with_fewest_lifts(job: Job, take starts: List<Start>, memory: Size) -> List<S
     closing: start.way_up.size + stops,
     opening: start.opening.size,
     is_lift: not start.way_up.is_empty(),
+    is_required: start.is_listed,
   })
 
   last_closing = if job.has_end() { job.tail.size } else { stops }
@@ -277,13 +287,14 @@ fn pack(job: Job, starts: [Start], memory: Size) -> List<Section> {
   // The proofs of the layout and the size are slow without this step and the two in the loop.
   prove closing == closing_stops(job)
 
+  last_listed = starts.find_last_where(start => start.is_listed) else 0
   var sections = List<Section>(), current = 0
   loop {
     Start { place: from, opening, .. } = starts[current]
     top = concat([job.head, "(SECTION {sections.size + 1}){job.newline}", opening])
     prove top == heading(job, sections.size) + opening.bytes  // See above.
     rest = job.text_between(from, job.lines.size)
-    if top.size + rest.size + last_closing.size <= memory {
+    if current >= last_listed and top.size + rest.size + last_closing.size <= memory {
       sections.push(Section {
         from,
         to: job.lines.size,
@@ -311,7 +322,8 @@ fn framed(top: [u8], lines: [u8], way_up: [u8], closing: [u8]) -> List<u8> {
 }
 
 // Of the starts whose offset and way up are within the limit, picks the one whose own section can
-// reach farthest. That's usually the last, but an earlier one may have a shorter opening.
+// reach farthest. That's usually the last, but an earlier one may have a shorter opening. It
+// never passes a listed start, and always picks one that's within the limit.
 fn best_start_after(job: Job, starts: [Start], current: Size, limit: Int) -> Size? {
   claim if result is some(index) {
     current < index < starts.size
@@ -322,7 +334,12 @@ fn best_start_after(job: Job, starts: [Start], current: Size, limit: Int) -> Siz
   for index in current + 1..starts.size {
     offset = job.offset_at(starts[index].place)
     if offset > limit { break }
-    if offset + starts[index].way_up.size > limit { continue }
+    has_room = offset + starts[index].way_up.size <= limit
+    if starts[index].is_listed {
+      return if has_room { index } else { best }
+    }
+
+    if not has_room { continue }
     reach = offset - starts[index].opening.size
     if reach >= best_reach {
       best = index

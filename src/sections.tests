@@ -125,6 +125,41 @@ test "a lift's lines end as the job's do" {
   for section in sections { expect not section.bytes.replace("\r\n", "").has('\n') }
 }
 
+fn last_lines(job: Job, sections: [Section]) -> List<Int> {
+  sections.map(section => job.lines[section.to - 1].number)
+}
+
+fn cut_after(source: Str, memory: Size, numbers: [Int], lifting: Lifting? = none) -> List<Int> {
+  job = Job.read(source)
+  settings = Settings { ..settings_with(memory, lifting), cut_after: Set.of(numbers) }
+  last_lines(job, cut(job, settings))
+}
+
+test "each listed line ends a section, even if the job would fit in one" {
+  expect cut_after(two_slots, 999, [14, 7, 10, 11], each(none, at_fifty)) == [7, 10, 11, 14, 15]
+}
+
+test "a listed line ends a section, even if a cut just before it would leave more room" {
+  source = "G21 G90 G0 X0 Y0 Z5\nS1M3T2\nZ0\nM30"
+  expect cut_after(source, 999, [2]) == [2, 4]
+}
+
+test "a listed line with the tool down needs a lift, even if the job would fit without one" {
+  expect cut_after(finishing_pass(), 999, [7], at_fifty) == [7, 21]
+  expect cut_after(finishing_pass(), 999, [7]) fails listed.CannotEnd { line: 7, .. }
+}
+
+test "a listed lift with no room for its way up isn't passed over for a clear place after it" {
+  // Lines 1 to 3 take a byte more with a way up than lines 1 to 4 do with none.
+  source = "G21 G90 G0 X0 Y0 Z5 M3 ({"a".repeat(60)})\nG1 F9\nZ0\nG90 G0 Z5\nM30"
+  expect cut_after(source, 127, [4], at_fifty) == [4, 5]
+  expect cut_after(source, 127, [3, 4], at_fifty) == [2, 3, 4, 5]
+}
+
+test "a listed line that can't end a section is reported before a lack of memory" {
+  expect cut_after(two_slots, 1, [15]) fails listed.CannotEnd { line: 15, .. }
+}
+
 test "file names sort in running order" {
   expect file_name(0, 2) == "section-001.nc"
   expect file_name(8, 1000) == "section-0009.nc" and file_name(999, 1000) == "section-1000.nc"
@@ -134,13 +169,25 @@ test "file names sort in running order" {
 fn repeated_job(setup: Setup, steps: [Step]) -> Text { job_of(setup, steps + steps + steps) }
 
 // The clearance is Z5 in the job's units, and the memory is near the least that will do, which
-// makes for many cuts.
-fn tight_settings(job: Job, setup: Setup, spare: u8, waits: Bool, lifting: Lifting?) -> Settings {
-  settings = Settings {
+// makes for many cuts. Each pick lists one of the lines that can end a section.
+fn tight_settings(
+  job: Job,
+  setup: Setup,
+  spare: u8,
+  waits: Bool,
+  lifting: Lifting?,
+  picks: [u8] = [],
+) -> Settings {
+  var settings = Settings {
     memory: 0,
     clearance: Clearance { height: if setup.is_in_inches { 127 } else { 5 }, units: :millimeters },
     spin_up: if waits { Number.parse("2.") } else { none },
     lifting,
+  }
+
+  listable = find_starts(job, settings)[1..].map(start => job.lines[start.place - 1].number)
+  if not listable.is_empty() {
+    settings.cut_after = Set.of(picks.map(pick => listable[pick % listable.size]))
   }
 
   Settings { ..settings, memory: least_memory(job, find_starts(job, settings)) + spare / 4 }
@@ -230,10 +277,12 @@ test "a model mill makes the same moves from the sections as from the job" (
   spare: u8,
   waits: Bool,
   lifts: Lifts,
+  picks: List<u8>,
 ) {
   source = repeated_job(setup, steps)
   job = Job.read(source)
-  settings = tight_settings(job, setup, spare, waits, lifts.lifting())
+  settings =
+    tight_settings(job, setup, spare, waits, lifts.lifting(), picks.first_items(each(0, 4)))
   sections = cut(job, settings)
   expect audit.passes(job, sections, settings)
   expect sections.all(section => section.bytes.size <= settings.memory)
@@ -287,7 +336,12 @@ test "the model mill agrees after each command, at every place that allows a cut
 }
 
 // Tries every way to cut a job, one section at a time, and keeps the fewest lifts to each start.
-fn fewest_lifts_and_sections(job: Job, starts: [Start], memory: Size) -> (Int, Int)? {
+fn fewest_lifts_and_sections(
+  job: Job,
+  starts: [Start],
+  memory: Size,
+  numbers: [Int] = [],
+) -> (Int, Int)? {
   stops = "M5{job.newline}M9{job.newline}M30{job.newline}"
   end = Start { place: job.lines.size, opening: "" }
   var reached: List<(Start, Int)> = [(starts[0], 0)], totals = List<(Int, Int)>()
@@ -296,9 +350,15 @@ fn fewest_lifts_and_sections(job: Job, starts: [Start], memory: Size) -> (Int, I
     earlier = replace(edit reached, [])
     for to in starts + [end] {
       closing = to.way_up.size + if to == end and job.has_end() { 0 } else { stops.size }
+
+      // No section has a listed line before its last.
+      earliest = job.lines[..max(to.place - 1, 0)]
+          .find_last_where(line => numbers.has(line.number))
+          .map(index => index + 1)
+        else 0
       fewest = earlier
           .filter(
-            ((from, _)) => from.place < to.place
+            ((from, _)) => earliest <= from.place < to.place
               and from.opening.size + job.text_between(from.place, to.place).size + closing <= room
           )
           .map(((_, lifts)) => lifts)
@@ -338,6 +398,44 @@ test "no other choice of cuts needs fewer lifts, fewer sections or less memory" 
   expect fewest_lifts_and_sections(job, starts, least_memory(job, starts) - 1) is none
 }
 
+test "no other choice that includes the listed cuts needs fewer lifts, sections or bytes" (
+  setup: Setup,
+  steps: List<Step>,
+  framing: Framing,
+  spare: u8,
+  waits: Bool,
+  picks: List<u8>,
+) {
+  set_time_limit(120s)
+  job = Job.read(framing.around(repeated_job(setup, steps.first_items(12))))
+  settings = tight_settings(job, setup, spare, waits, each(none, at_fifty), picks.first_items(4))
+  numbers = settings.cut_after.keys()
+  sections = cut(job, settings)
+  expect numbers.all(number => last_lines(job, sections).has(number))
+
+  starts = find_starts(job, settings)
+  expect fewest_lifts_and_sections(job, starts, settings.memory, numbers)
+    == (lift_count(sections), sections.size)
+
+  least = settings.memory - spare / 4
+  expect fewest_lifts_and_sections(job, starts, least - 1, numbers) is none
+  too_small = Settings { ..settings, memory: least - 1 }
+  expect cut(job, too_small) fails TooLarge(e) and e.least_memory == least
+}
+
+test "passes that need lifts get the fewest, whichever line is listed" {
+  pass = "G1 Z-1. F100.\n{zigzag(7)}G0 Z5.\n"
+  job = Job.read(finishing_pass().replace("M30", "{pass.repeat(2)}M30"))
+  number = each(4..job.lines.size)
+  for memory in 104..200 by 5 {
+    settings = Settings { ..settings_with(memory, at_fifty), cut_after: Set.of([number]) }
+    sections = cut(job, settings)
+    expect last_lines(job, sections).has(number)
+    expect fewest_lifts_and_sections(job, find_starts(job, settings), memory, [number])
+      == (lift_count(sections), sections.size)
+  }
+}
+
 test "passes that need lifts get the fewest, in every memory" {
   pass = "G1 Z-1. F100.\n{zigzag(each(3, 7))}G0 Z5.\n"
   job = Job.read(finishing_pass().replace("M30", "{pass.repeat(6)}M30"))
@@ -354,8 +452,9 @@ test "a job that fits without a lift gets the same sections as without the optio
   steps: List<Step>,
   spare: u8,
   waits: Bool,
+  picks: List<u8>,
 ) {
   job = Job.read(repeated_job(setup, steps))
-  settings = tight_settings(job, setup, spare, waits, none)
+  settings = tight_settings(job, setup, spare, waits, none, picks.first_items(each(0, 4)))
   expect cut(job, Settings { ..settings, lifting: at_fifty }) == cut(job, settings)
 }
