@@ -4,6 +4,23 @@ import ./job { Job }
 import ./lift { Lifting, at_any_feed }
 import ./machine { Machine }
 
+// Line numbers with commas between them.
+pub data LineList { numbers: List<Int> }
+
+pub LineList is Shown {
+  fn text(self) -> Text { @numbers.map(number => "{number}").join(",") }
+}
+
+pub LineList is FromText {
+  misfit = "must be line numbers, counted from 1, with commas between them, such as 120,4500"
+
+  fn read(text: Str) -> LineList? {
+    var numbers = List<Int>()
+    for digits in text.split(',') { numbers.push(try Int.of(try digits.parse_digits(10))) }
+    if numbers.has(0) { none } else { LineList { numbers } }
+  }
+}
+
 pub data CannotEnd { line: Int, reason: Text }
 
 pub CannotEnd is Shown {

@@ -18,6 +18,14 @@ fn reason_after(line: Str, lifting: Lifting? = none, clearance: Clearance = five
     .trim_prefix("line 1 can't end a section: ")
 }
 
+test "a list of lines has only their numbers, from 1, and commas between them" {
+  expect LineList.read("4500,012,1,12")?.numbers == [4500, 12, 1, 12]
+  expect LineList.read("9223372036854775807")?.numbers == [Int.max_value()]
+  expect LineList.read(each("", "5,", ",5", "5,,12", "5, 12", "N5", "+5", "-5", "5.", "3-5"))
+    is none
+  expect LineList.read(each("0", "5,00", "9223372036854775808", "18446744073709551621")) is none
+}
+
 test "a line may be listed if it allows a cut, or with --lift, a lift" {
   expect refusal(two_slots, [7, 10, 11, 14], each(none, at_fifty)) == "accepted"
   expect refusal(two_slots, [8, 9, 12, 13], at_fifty) == "accepted"

@@ -7,6 +7,7 @@ import ./audit
 import ./clearance { Clearance }
 import ./job { Job }
 import ./lift { Lifting, ToolList }
+import ./listed { LineList }
 import ./number { Positive }
 import ./sections { Section, Settings }
 import ./sheet { sheet }
@@ -61,13 +62,14 @@ claim never uses files except [files.read, save]
 // Cuts a G-code job into sections that fit a controller's memory.
 data Options {
   job: cli.FileOrDash,
-  out: cli.File,            // a new or empty folder for the results
-  memory: Memory,           // the largest file that the controller holds
-  clearance: Clearance,     // the lowest Z that clears everything, such as 5mm or 0.2in
-  spin_up: Positive?,       // add G4 with this P after restarting the spindle
-  whole_units: Bool,        // the controller reads Z5, with no point, as Z5.0
-  lift: Positive?,          // lift the tool where it must, and go back down with this F
-  no_lift: List<ToolList>,  // never lift these tools, such as 5,12
+  out: cli.File,              // a new or empty folder for the results
+  memory: Memory,             // the largest file that the controller holds
+  clearance: Clearance,       // the lowest Z that clears everything, such as 5mm or 0.2in
+  spin_up: Positive?,         // add G4 with this P after restarting the spindle
+  whole_units: Bool,          // the controller reads Z5, with no point, as Z5.0
+  lift: Positive?,            // lift the tool where it must, and go back down with this F
+  no_lift: List<ToolList>,    // never lift these tools, such as 5,12
+  cut_after: List<LineList>,  // end a section at each of these lines, such as 120,4500
 } where no_lift.is_empty() or lift is not none, "--no-lift needs --lift"
 
 // This has the upper limit of a Size. If it were one, --help would give its lower bound of 0 too.
@@ -80,7 +82,8 @@ Options is cli.Cli {
   clearance as "-c --clearance HEIGHT",
   spin_up as "--spin-up P",
   lift as "--lift FEED",
-  no_lift as "--no-lift TOOLS"
+  no_lift as "--no-lift TOOLS",
+  cut_after as "--cut-after LINES"
 }
 
 type Failure = refused(Text) | unreadable(Text) | unsaved(Text)
@@ -132,6 +135,7 @@ fn run(options: Options) {
       feed,
       no_lift: options.no_lift.flat_map(list => list.tools),
     }),
+    cut_after: Set.of(options.cut_after.flat_map(list => list.numbers)),
   }
 
   job = Job.read(source) catch e { fail Failure.refused("{e}") }

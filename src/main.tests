@@ -246,6 +246,112 @@ test "a wrong feed or list of tools, or a list with no --lift, exits with 2" wit
   })
 }
 
+const wrote_three = "Wrote 3 sections. Review sheet.txt before you run any.\n"
+const pocket_start = "G21 G90\nT1 M6\nS5000 M3\nG0 X0. Y0. Z5.\n"
+
+fn pocket(depth: Int) -> Text {
+  "G1 Z-{depth}. F100.\nX10. Y10.\nX20. Y10.\nX20. Y20.\nX10. Y20.\nG0 Z5.\n"
+}
+
+// The tool is up after lines 4, 10, 16 and 22.
+fn three_depths() -> Text { "{pocket_start}{pocket(1)}{pocket(2)}{pocket(3)}M30\n" }
+
+// Line 14 is the comment, and lines 6 and 15 are blank.
+fn annotated_depths() -> Text {
+  start = pocket_start.replace("G0", "\nG0")
+  "%\nO1001\n{start}{pocket(1)}(MEASURE)\n\n{pocket(2)}{pocket(3)}M30\n%\n"
+}
+
+fn job_line_rows() -> List<Text> {
+  saved("sheet.txt")
+    .lines()
+    .filter_map(row => row.strip_prefix("  Job lines   ").map(text => "{text}"))
+}
+
+test "--cut-after ends a section in a job that would fit in one" with scenarios {
+  with_tool(() => {
+    write_file("job.nc", three_depths())
+    expect run_command("job.nc --out o --memory 1000 --clearance 5mm --cut-after 10")
+      == CommandResult { stdout: wrote_two }
+    expect saved("section-001.nc") == "(SECTION 1)\n{pocket_start}{pocket(1)}M5\nM9\nM30\n"
+    expect saved("section-002.nc")
+      == "(SECTION 2)\nG21\nG90\nT1 M6\nG0 Z5.\nS5000 M3\nX10. Y20.\nF100.\n"
+        + "{pocket(2)}{pocket(3)}M30\n"
+  })
+}
+
+test "every list counts, and the sheet gives their lines in order, each once" with scenarios {
+  with_tool(() => {
+    write_file("job.nc", annotated_depths())
+    lists = each("--cut-after 21,14 --cut-after 21", "--cut-after 21 --cut-after 14,14")
+    expect run_command("job.nc --out o --memory 1000 --clearance 5mm {lists}")
+      == CommandResult { stdout: wrote_three }
+    expect job_line_rows() == ["3 to 14", "16 to 21", "22 to 28"]
+    expect saved("sheet.txt").contains("  Sections   3\n  Cut after  14, 21\n\n")
+  })
+}
+
+test "other cuts are added to the listed one where memory runs short" with scenarios {
+  with_tool(() => {
+    write_file("job.nc", three_depths())
+    expect run_command("job.nc --out o --memory 200 --clearance 5mm --cut-after 4")
+      == CommandResult { stdout: wrote_three }
+    expect job_line_rows() == ["1 to 4", "5 to 16", "17 to 23"]
+  })
+}
+
+test "the search for the fewest lifts keeps the listed cut" with scenarios {
+  with_tool(() => {
+    write_file("job.nc", "{pocket_start}{pocket(1)}G1 Z-2. F100.\n{zigzag(14)}G0 Z5.\nM30\n")
+    expect run_command("job.nc --out o --memory 200 --clearance 5mm --lift 50. --cut-after 10")
+      == CommandResult { stdout: wrote_one_lift.replace("2", "3") }
+    expect job_line_rows()[0] == "1 to 10"
+  })
+}
+
+test "with --lift, a listed line that leaves the tool down ends with a lift" with scenarios {
+  with_tool(() => {
+    write_file("job.nc", three_depths())
+    expect run_command("job.nc -o o -m 1000 -c 5mm --lift 50. --cut-after 7")
+      == CommandResult { stdout: wrote_one_lift }
+    expect saved("section-001.nc").ends_with("\nX20. Y10.\nG90 G0 Z5.\nM5\nM9\nM30\n")
+    expect saved("sheet.txt").contains("  Lifts      1\n  Cut after  7\n")
+    expect saved("sheet.txt").contains("[ ] T1 can come straight up")
+  })
+}
+
+test "a listed cut that can't be made refuses the job, and nothing is written" with scenarios {
+  with_tool(() => {
+    (source, options, reason) = each(
+      ("{pocket_start}{pocket(1)}M30\n", "-m 115 --cut-after 10", "at least 121 bytes"),
+      (annotated_depths(), "-m 1000 --cut-after 13,15", "line 15 can't end a section: it's blank"),
+      (
+        three_depths(),
+        "-m 1000 --cut-after 99,10,23",
+        "line 23 can't end a section: it's the job's",
+      ),
+      (three_depths(), "-m 1000 --cut-after 24", "line 24 can't end a section: it's past the end"),
+      (three_depths(), "-m 1000 --cut-after 7", "line 7 can't end a section: Z-1. is below"),
+      (three_depths(), "-m 1000 --cut-after 7 --lift 50. --no-lift 1", "the tool is in --no-lift"),
+    )
+
+    write_file("job.nc", source)
+    refused = run_command("job.nc --out o --clearance 5mm {options}")
+    expect refused.exit_code == 1 and refused.stdout == "" and refused.stderr.contains(reason)
+    expect read_file("o/section-001.nc") is none and read_file("o/sheet.txt") is none
+  })
+}
+
+test "a malformed list of lines, or a 0, exits with 2" with scenarios {
+  with_tool(() => {
+    write_file("job.nc", three_depths())
+    list = each(" 10,0", " 10,", " ten", "=")
+    wrong = run_command("job.nc --out o --memory 1000 --clearance 5mm --cut-after{list}")
+    expect wrong.exit_code == 2 and wrong.stdout == "" and wrong.stderr.contains("--cut-after")
+    expect read_file("o/section-001.nc") is none and read_file("o/sheet.txt") is none
+  })
+}
+
 test "reads standard input" with scenarios {
   with_tool(() => {
     expect run_command("- -o out -m 999 -c 0.2in", input: two_slots).exit_code == 0

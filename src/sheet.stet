@@ -37,6 +37,10 @@ fn summary(job_name: Str, job: Job, sections: [Section], settings: Settings) -> 
   ]
 
   if settings.lifting is not none { rows.push(["Lifts", "{lift_count(sections)}"]) }
+  if not settings.cut_after.is_empty() {
+    rows.push(["Cut after", settings.cut_after.keys().sorted().map(line => "{line}").join(", ")])
+  }
+
   indented_table(rows)
 }
 
