@@ -28,3 +28,10 @@ if "$PROGRAM" job.nc --out least --memory 1000 --clearance 5mm 2> err; then exit
 least=$(sed -n 's/.*at least \([0-9]*\) bytes.*/\1/p' err)
 if "$PROGRAM" job.nc --out least --memory $((least - 1)) --clearance 5mm 2> err; then exit 1; fi
 "$PROGRAM" job.nc --out least --memory "$least" --clearance 5mm
+
+# Every other pass is listed, in falling order, and each of those ends a section.
+listed=$(awk 'BEGIN { for (line = 999904; line > 4; line -= 200) printf "%d,", line; print 4 }')
+"$PROGRAM" job.nc --out listed --memory 32000 --clearance 5mm --cut-after "$listed"
+cat listed/section-*.nc | grep '^N' | cmp - job.nc
+ends=$(cat listed/section-*.nc | awk '/^N/ { line++ } $0 == "M5" { print line }' | sort -rn | paste -sd, -)
+test "$ends" = "$listed"

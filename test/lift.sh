@@ -30,3 +30,10 @@ done
 
 if "$PROGRAM" job.nc --out least --memory 100 --clearance 5mm --lift 50. 2> err; then exit 1; fi
 grep -q 'at least 1[0-9][0-9] bytes' err
+
+# The search for the fewest lifts keeps every listed cut.
+"$PROGRAM" job.nc --out listed --memory 32000 --clearance 5mm --lift 50. --cut-after 4,500000,500001,999999
+cat listed/section-*.nc | grep '^N' | cmp - job.nc
+wc -c listed/section-*.nc | awk '$2 != "total" && $1 > 32000 { exit 1 }'
+cat listed/section-*.nc | awk '/^N/ { line++ } $0 == "M5" { print line }' > ends
+for line in 4 500000 500001 999999; do grep -qx $line ends; done
