@@ -29,6 +29,18 @@ pub CannotEnd is Shown {
 
 // Fails for the lowest of the lines that allows neither a cut nor a lift after it.
 pub fn check(job: Job, numbers: Set<Int>, clearance: Clearance, lifting: Lifting?) {
+  claim if succeeds {
+    every number in numbers {
+      any place in 1..job.lines.size {
+        state = job.lines[place - 1].after
+        job.lines[place - 1].number == number
+          and (clearance.allows_cut(state, job.uses_tool_lengths())
+            or (lifting is some(allowed)
+              and allowed.lift_from(state, clearance, job.uses_tool_lengths()) is not none))
+      }
+    }
+  }
+
   uses_lengths = job.uses_tool_lengths()
   for line in numbers.keys().sorted() {
     place = job.place_after(line) catch e { fail CannotEnd { line, reason: e.message } }

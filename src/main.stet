@@ -37,6 +37,9 @@ spec fn are_as_asked(settings: Settings, options: Options) -> Bool {
     and settings.clearance.units == options.clearance.units
     and settings.clearance.whole_units == options.whole_units
     and settings.spin_up == options.spin_up
+    and (every list in options.cut_after {
+      every number in list.numbers { settings.cut_after.has(number) }
+    })
     and settings.lifting?.feed == options.lift
     and (if settings.lifting is some(lifting) {
       every list in options.no_lift {

@@ -15,6 +15,17 @@ pub data Place {
 // The latest comes first, so that plans can share their earlier cuts.
 type Cuts = no_cuts | cut(index: Size, earlier: Frozen<Cuts>)
 
+spec fn includes(cuts: Cuts, wanted: Int) -> Bool {
+  cuts is :cut(index, earlier) and (index == wanted or includes(earlier, wanted))
+}
+
+// The cuts include each required place among the first `count`.
+spec fn has_required(cuts: Cuts, places: [Place], count: Int) -> Bool {
+  every index, place in places {
+    if index < count and place.is_required { includes(cuts, index) }
+  }
+}
+
 // A way to cut the job so far. Its last section is still open, and has room up to the offset
 // `limit`.
 data Plan {
@@ -28,6 +39,10 @@ data Plan {
 // Returns the indexes of the places to cut at, or none if the job can't fit. `room` is what a
 // section has for all but its number: its opening, its lines and its closing.
 pub fn best_cuts(places: [Place], end: Place, room: Int) -> List<Size>? {
+  claim if result is some(cuts) {
+    every index, place in places { not place.is_required or cuts.has(index) }
+  }
+
   // If a real plan beats every estimate, then it beats all the plans that they stood for.
   var width = 2
   loop {
@@ -39,14 +54,22 @@ pub fn best_cuts(places: [Place], end: Place, room: Int) -> List<Size>? {
 
 // Follows at most `width` plans from each place.
 fn search(places: [Place], end: Place, room: Int, width: Int) -> Plan? {
+  claim if result is some(plan) { has_required(plan.cuts, places, places.size) }
+
   cuts = Frozen.of(Cuts.no_cuts)
   var open: List<Plan> = [
     Plan { lifts: 0, sections: 1, limit: room - digits(1), cuts, is_estimate: false },
   ]
   for index, place in places {
+    invariant every plan in open { has_required(plan.cuts, places, index) }
+
     ending = best_ending_at(place, open, width)
     if place.is_required { open.clear() }
-    for plan in take ending { open.push(plan.cut_at(index, place, room)) }
+    for plan in take ending {
+      invariant every kept in open { has_required(kept.cuts, places, index + 1) }
+
+      open.push(plan.cut_at(index, place, room))
+    }
 
     open.retain(plan => plan.limit >= place.offset)
     open.sort_by(plan => (plan.lifts, plan.sections, -plan.limit))
@@ -59,6 +82,10 @@ fn search(places: [Place], end: Place, room: Int, width: Int) -> Plan? {
 // Of the plans whose last section can end here, keeps those that have fewer sections than any with
 // fewer lifts. There can be thousands, so those past the width are merged into one estimate.
 fn best_ending_at(place: Place, open: [Plan], width: Int) -> List<Plan> {
+  claim every kept in result {
+    any plan in open { plan.cuts == kept.cuts }
+  }
+
   var best = List<Plan>()
   for plan in open {
     if place.offset + place.closing > plan.limit { continue }
@@ -87,8 +114,14 @@ fn Plan.cut_at(take self, index: Size, place: Place, room: Int) -> Plan {
 fn digits(number: Int) -> Int { number.ilog10() + 1 }
 
 fn in_order(cuts: Frozen<Cuts>) -> List<Size> {
+  claim every wanted: Size { not includes(cuts, wanted) or result.has(wanted) }
+
   var indexes = List<Size>(), rest = cuts
   while rest is :cut(index, earlier) {
+    invariant every wanted: Size {
+      not includes(cuts, wanted) or indexes.has(wanted) or includes(rest, wanted)
+    }
+
     indexes.push(index)
     rest = earlier
   }

@@ -115,6 +115,15 @@ pub fn cut(job: Job, settings: Settings) -> List<Section> {
     every section in result { section.bytes.size <= settings.memory }
   }
 
+  // Each listed line is the last job line of a section, and isn't the last of the job.
+  claim if succeeds {
+    every number in settings.cut_after {
+      any section in result {
+        0 < section.to < job.lines.size and job.lines[section.to - 1].number == number
+      }
+    }
+  }
+
   // Every cut is at or above the clearance height, or has a lift that's allowed. Nothing else
   // forbids it.
   claim if succeeds {
@@ -204,6 +213,11 @@ fn find_starts(job: Job, settings: Settings) -> List<Start> {
     }
   }
 
+  claim every i in 1..result.size {
+    line = job.lines.get(result[i].place - 1)
+    line is some(before) and result[i].is_listed == settings.cut_after.has(before.number)
+  }
+
   uses_lengths = job.uses_tool_lengths()
   style = Style.of(job, settings.spin_up)
   var starts: List<Start> = [Start { place: 0, opening: "" }]
@@ -238,6 +252,8 @@ fn with_fewest_lifts(job: Job, take starts: List<Start>, memory: Size) -> List<S
     any j in 1..starts.size { result[i] == starts[j] }
   }
 
+  claim every start in starts { not start.is_listed or result.has(start) }
+
   first = starts[..1]
   later = starts[1..]
   clear_or_listed = first + later.filter(start => start.way_up.is_empty() or start.is_listed)
@@ -260,7 +276,18 @@ fn with_fewest_lifts(job: Job, take starts: List<Start>, memory: Size) -> List<S
 }
 
 fn closing_of(job: Job) -> List<u8> {
+  claim result == closing_stops(job)
+
   concat(["M5{job.newline}M9{job.newline}M30{job.newline}", job.tail])
+}
+
+// A section ends at each listed start, up to the one at the index `last`.
+spec fn cuts_at_listed(sections: [Section], starts: [Start], last: Int) -> Bool {
+  every i, start in starts {
+    if 0 < i <= last and start.is_listed {
+      any section in sections { section.to == start.place }
+    }
+  }
 }
 
 fn pack(job: Job, starts: [Start], memory: Size) -> List<Section> {
@@ -281,44 +308,50 @@ fn pack(job: Job, starts: [Start], memory: Size) -> List<Section> {
     every index, section in result { is_laid_out(section, index, job) }
   }
 
-  closing = closing_of(job)
-  last_closing = if job.has_end() { job.tail } else { closing }
+  claim if succeeds { cuts_at_listed(result, starts, starts.size - 1) }
 
-  // The proofs of the layout and the size are slow without this step and the two in the loop.
-  prove closing == closing_stops(job)
-
+  stops = closing_of(job).size
+  last_closing = if job.has_end() { job.tail.size } else { stops }
   last_listed = starts.find_last_where(start => start.is_listed) else 0
   var sections = List<Section>(), current = 0
   loop {
-    Start { place: from, opening, .. } = starts[current]
-    top = concat([job.head, "(SECTION {sections.size + 1}){job.newline}", opening])
-    prove top == heading(job, sections.size) + opening.bytes  // See above.
-    rest = job.text_between(from, job.lines.size)
-    if current >= last_listed and top.size + rest.size + last_closing.size <= memory {
-      sections.push(Section {
-        from,
-        to: job.lines.size,
-        opening,
-        way_up: "",
-        bytes: framed(top, rest, "", last_closing),
-      })
+    invariant current < starts.size and run_up_to(sections, starts[current].place)
+    invariant every section in sections { section.bytes.size <= memory }
+    invariant cuts_at_listed(sections, starts, current)
 
+    Start { place: from, opening, .. } = starts[current]
+    reach = job.offset_at(from) + memory - heading_of(job, sections.size).size - opening.size
+    if current >= last_listed and job.body.size + last_closing <= reach {
+      sections.push(laid_out(job, sections.size, from, job.lines.size, opening, way_up: ""))
       return sections
     }
 
-    limit = job.offset_at(from) + memory - top.size - closing.size
-    current = best_start_after(job, starts, current, limit)
+    current = best_start_after(job, starts, current, limit: reach - stops)
       else fail Stuck { from, to: starts.get(current + 1)?.place else job.lines.size }
     Start { place: to, way_up, .. } = starts[current]
-    bytes = framed(top, job.text_between(from, to), way_up, closing)
-    section = Section { from, to, opening, way_up, bytes }
-    prove section.bytes.size <= memory and is_laid_out(section, sections.size, job)  // See above.
-    sections.push(section)
+    sections.push(laid_out(job, sections.size, from, to, opening, way_up))
   }
 }
 
-fn framed(top: [u8], lines: [u8], way_up: [u8], closing: [u8]) -> List<u8> {
-  top + lines + way_up + closing
+fn heading_of(job: Job, index: Size) -> List<u8> {
+  claim result == heading(job, index)
+
+  concat([job.head, "(SECTION {index + 1}){job.newline}"])
+}
+
+fn laid_out(job: Job, index: Size, from: Size, to: Size, opening: Str, way_up: Str) -> Section {
+  require from <= to <= job.lines.size
+  claim result.from == from and result.to == to
+  claim result.opening == opening and result.way_up == way_up
+  claim is_laid_out(result, index, job)
+  spec ending = if to == job.lines.size and job.has_end() { job.tail } else { closing_stops(job) }
+  spec share = job.offset_at(to) - job.offset_at(from)
+  claim result.bytes.size
+    == heading(job, index).size + opening.size + share + way_up.size + ending.size
+
+  closing = if to == job.lines.size and job.has_end() { job.tail } else { closing_of(job) }
+  bytes = concat([heading_of(job, index), opening, job.text_between(from, to), way_up, closing])
+  Section { from, to, opening, way_up, bytes }
 }
 
 // Of the starts whose offset and way up are within the limit, picks the one whose own section can
@@ -328,6 +361,7 @@ fn best_start_after(job: Job, starts: [Start], current: Size, limit: Int) -> Siz
   claim if result is some(index) {
     current < index < starts.size
       and job.offset_at(starts[index].place) + starts[index].way_up.size <= limit
+      and every i in current + 1..index { not starts[i].is_listed }
   }
 
   var best: Size? = none, best_reach = Int.min_value()
