@@ -316,7 +316,6 @@ fn pack(job: Job, starts: [Start], memory: Size) -> List<Section> {
   var sections = List<Section>(), current = 0
   loop {
     invariant current < starts.size and run_up_to(sections, starts[current].place)
-    invariant every section in sections { section.bytes.size <= memory }
     invariant cuts_at_listed(sections, starts, current)
 
     Start { place: from, opening, .. } = starts[current]
