@@ -344,18 +344,18 @@ fn fewest_lifts_and_sections(
 ) -> (Int, Int)? {
   stops = "M5{job.newline}M9{job.newline}M30{job.newline}"
   end = Start { place: job.lines.size, opening: "" }
+  listed_places = numbers
+    .filter_map(number => job.lines.find_where(line => line.number == number))
+    .map(index => index + 1)
   var reached: List<(Start, Int)> = [(starts[0], 0)], totals = List<(Int, Int)>()
   for count in 1..=starts.size {
     room = memory - job.head.size - "(SECTION {count}){job.newline}".size - job.tail.size
     earlier = replace(edit reached, [])
     for to in starts + [end] {
+      // A section can't run past a listed line.
+      earliest = listed_places.filter(place => place < to.place).max() else 0
       closing = to.way_up.size + if to == end and job.has_end() { 0 } else { stops.size }
 
-      // No section has a listed line before its last.
-      earliest = job.lines[..max(to.place - 1, 0)]
-          .find_last_where(line => numbers.has(line.number))
-          .map(index => index + 1)
-        else 0
       fewest = earlier
           .filter(
             ((from, _)) => earliest <= from.place < to.place
