@@ -352,6 +352,36 @@ test "a malformed list of lines, or a 0, exits with 2" with scenarios {
   })
 }
 
+// The job is cut in two, and this is the only warning, on standard error and on the sheet.
+fn expect_only_warning(source: Str, options: Str, warning: Str) {
+  write_file("job.nc", source)
+  expect run_command("job.nc --out o --clearance 5mm {options}")
+    == CommandResult { stdout: wrote_two, stderr: "gcut: warning: {warning}" }
+  expect saved("sheet.txt").contains("WARNINGS\n  [ ] {warning}\n")
+}
+
+const too_low =
+  "a feed ends at or above the clearance height." + " If it cuts metal, that height is too low.\n"
+
+test "holes that end above the clearance height get a warning" with scenarios {
+  holes = List.filled_by(6, i => "X{i + 1}0. Y10.\nG1 Z8. F100.\nG0 Z30.\n").join("")
+  source = "G21 G90\nT1 M6\nS900 M3\nG0 Z30.\n{holes}M30\n"
+  with_tool(() => expect_only_warning(source, "-m 170", "line 6 and 5 more: {too_low}"))
+}
+
+test "so do incremental feeds across that height, from an unknown X and Y" with scenarios {
+  source = "G21 G90\nT1 M6\nS900 M3\nG0 Z5.\nG91 G1 X50. F100.\nY10.\nX-50.\n"
+    + "G90 G0 X0. Y0.\nG1 Z-1.\nM30\n"
+  warning = "line 5 and 2 more: {too_low}"
+  with_tool(() => expect_only_warning(source, "-m 999 --cut-after 8", warning))
+}
+
+test "so does a pass over a ridge" with scenarios {
+  ridge = "X10. Z8.\nX20. Z0.\nX10. Z8.\nX0. Z0.\n".repeat(4)
+  source = "G21 G90\nT1 M6\nS900 M3\nG0 X0. Y0. Z30.\nG1 Z0. F100.\n{ridge}Z10.\nX0. Z30.\nM30\n"
+  with_tool(() => expect_only_warning(source, "-m 170", "line 6 and 7 more: {too_low}"))
+}
+
 test "reads standard input" with scenarios {
   with_tool(() => {
     expect run_command("- -o out -m 999 -c 0.2in", input: two_slots).exit_code == 0
