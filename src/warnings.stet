@@ -1,6 +1,7 @@
 // Things that don't block a conversion, but that may mean the job isn't what we took it for.
-import ./clearance { Clearance }
+import ./clearance { Clearance, is_raised }
 import ./job { Job }
+import ./machine { Machine }
 
 pub table Concern   | message: Str {
   feeds_while_clear | "a sideways feed is at or above the clearance height. If it cuts metal, that height is too low"
@@ -19,7 +20,34 @@ pub Warning is Shown {
   }
 }
 
+// The two ends of a G1 are under the same offsets, and the second is at or right above the first.
+spec fn is_retract(from: Machine, to: Machine) -> Bool {
+  to.motion == :straight
+    and to.work_offset == from.work_offset
+    and to.tool_length == from.tool_length
+    and to.position.x?.value == from.position.x?.value
+    and to.position.y?.value == from.position.y?.value
+    and (from.position.z, to.position.z) is (some(low), some(high))
+    and low.value <= high.value
+}
+
+// The line is a feed that may be cutting, and yet it ends high enough for a section to end there.
+spec fn may_cut_while_raised(job: Job, index: Size, clearance: Clearance) -> Bool {
+  line = job.lines.get(index) else return false
+  line.is_move
+    and line.after.motion is some(:straight | :clockwise | :anticlockwise)
+    and is_raised(line.after, clearance)
+    and not is_retract(job.machine_at(index), line.after)
+}
+
 pub fn find(job: Job, clearance: Clearance) -> List<Warning> {
+  // No section can end where a downward or sideways feed has just put the tool, without a warning.
+  claim every index in 0..job.lines.size {
+    if may_cut_while_raised(job, index, clearance) {
+      any warning in result { warning.concern == :feeds_while_clear }
+    }
+  }
+
   var found = Map<Concern, Warning>()
   for index, line in job.lines {
     for concern in Concern.all {

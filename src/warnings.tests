@@ -1,9 +1,12 @@
 import ./block { WorkOffset }
+import ./model { Habits, Mill }
+
+const five_mm = Clearance { height: 5, units: :millimeters }
 
 // The lines follow a first one that leaves the tool at the clearance height.
 fn warnings_for(lines: Str) -> List<Warning> {
   source = "G21 G90 G0 X0 Y0 Z5. F9 / {lines}".replace(" / ", "\n")
-  find(Job.read(source), Clearance { height: 5, units: :millimeters })
+  find(Job.read(source), five_mm)
 }
 
 fn once(concern: Concern, first_line: Int) -> List<Warning> {
@@ -17,6 +20,74 @@ test "an ordinary job has no warnings" {
 test "a feed across the clearance height suggests that the height is too low" {
   expect warnings_for("{each("G1 X1.", "G1 Y1.", "G2 I1.", "G3 I1.")} / M30")
     == once(:feeds_while_clear, 2)
+}
+
+// What may share a line with a move, or come just before it, and changes what's known of its start.
+table Prelude | words: Str {
+  offset      | "G55"
+  other       | "G56"
+  length      | "G43 H1"
+  no_length   | "G49"
+  home_x      | "G91 G28 X0.\n"
+  home_z      | "G91 G28 Z0.\n"
+  new_tool    | "T1 M6\n"
+}
+
+table Kind | words: Str {
+  rapid    | "G0"
+  straight | "G1"
+  arc      | "G2 I1."
+}
+
+// In steps of 5mm, so that moves often end where they began, or just at the clearance height.
+type Coordinate = Int where -1 <= it <= 2
+
+data DrawnMove { prelude: Prelude?, kind: Kind, is_incremental: Bool, to: [Coordinate?; 3] }
+
+fn DrawnMove.lines(self) -> Text {
+  var text = "{@prelude?.words else ""} {if @is_incremental { "G91" } else { "G90" }} {@kind.words}"
+  for axis, letter in ["X", "Y", "Z"] {
+    if @to[axis] is some(steps) { text += " {letter}{5 * steps}." }
+  }
+
+  text + "\n"
+}
+
+fn warned_feeds(job: Job) -> Size {
+  find(job, five_mm).first_where(warning => warning.concern == :feeds_while_clear)?.count else 0
+}
+
+test "a feed that ends high enough for a cut is warned of, unless a model mill only rises by it" (
+  moves: List<DrawnMove>,
+) {
+  var source = "G21 G90 G0 X0. Y0. Z5. F9.\n", count = 0
+  var mill = Mill {
+    habits: Habits {
+      pauses_stop_spindle: false,
+      home_cancels_length: each(false, true),
+      counts_steps: false,
+      loads_waiting_tool: false,
+    },
+  }
+
+  mill.run(source)
+  for move in moves {
+    source += move.lines()
+    mill.moves.clear()
+    mill.run(move.lines())
+    job = Job.read(source)
+    last = job.lines[job.lines.size - 1]
+    earlier_count = replace(edit count, warned_feeds(job))
+    is_warned = count > earlier_count
+    if move.kind == :rapid or not last.is_move or not five_mm.is_met_by(last.after) {
+      expect not is_warned
+    } else {
+      made = mill.moves.last() else panic("the mill moved too")
+      only_rises =
+        made.arc.is_empty() and made.from[..2] == made.to[..2] and made.from[2] <= made.to[2]
+      expect is_warned or only_rises
+    }
+  }
 }
 
 test "a controller might read a coordinate differently" {
