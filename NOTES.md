@@ -10,6 +10,7 @@
 7. If my job ever sends Z home, no opening changes tools before sending Z home. That trip goes straight up, and is an opening's only move besides its return to the cut.
 8. Below the clearance height, an added move only goes straight up, or feeds straight down at `--lift`'s feed, with the same tool and the spindle running, to exactly the point that it was lifted from. A tool in `--no-lift` is never lifted.
 9. In any sections that I get, each line that I listed in `--cut-after` is the last job line of a section. A line that can't be, under the rules above, refuses the job.
+10. If a section ends, without a lift, where a downward or sideways feed has just put the tool, I'm warned.
 
 ## Other rules
 - A job is refused if it moves before stating its units, G90 or G91, and a motion code, or if it cuts with no feed rate. G28 needs none of those.
@@ -35,7 +36,8 @@
 - Each section has the job's own `%` marks and O number, if any, and a comment with its section number.
 - Blank lines, spaces around a line and comments after the end are dropped. If any line ends in CR LF, every line written does.
 - A section's lowest Z on the sheet counts its opening, and the point that a G28 goes home by way of. If a line may go down to a height that isn't known, the sheet names that line instead.
-- The lowest Z takes `Z5` for `Z5.0`, with or without `--whole-units`. The warning for a sideways feed judges a height as a cut does.
+- The lowest Z takes `Z5` for `Z5.0`, with or without `--whole-units`.
 - A job with no M2 or M30 is given the closing stops, and a warning.
 - A job that names two or more different work offsets gets one warning, at the line that first names the second, even if it needs no cut.
-- There's also a warning for a sideways feed at or above the clearance height, and for an incremental move finer than 0.001mm or 0.0001in. Warnings go on the sheet and to standard error, and don't change the exit code.
+- Every G1, G2 or G3 move that ends at or above the clearance height, judged as a cut is, gets a warning. The one exception is a G1 that's known to go straight up or nowhere, taking `Z5` for `Z5.0`. An absolute coordinate may go either way if its axis wasn't known, or is lost to an offset on the same line.
+- There's also a warning for an incremental move finer than 0.001mm or 0.0001in. Warnings go on the sheet and to standard error, and don't change the exit code.

@@ -34,6 +34,14 @@ pub fn Machine.has_tool_length(self) -> Bool { @tool_length is some(:offset(h)) 
 // With no S at all, the speed may have been set by hand.
 pub fn Machine.is_spindle_running(self) -> Bool { @spin != :stopped and @speed?.value != 0 }
 
+// What's still known of this position once the next line has stated its offsets, and left `next`.
+pub fn Machine.position_under_offsets_of(self, next: Machine) -> Axes {
+  if next.work_offset != @work_offset { return Axes {} }
+  is_restated = @is_length_in_doubt and not next.is_length_in_doubt
+  if next.tool_length != @tool_length or is_restated { return Axes { ..@position, z: none } }
+  @position
+}
+
 // True of a fresh machine, and so of every state that a job reaches.
 pub fn Machine.is_coherent(self) -> Bool {
   can_move = @units is not none and @distance is not none and @motion is not none

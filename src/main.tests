@@ -6,8 +6,10 @@ import ./helpers { finishing_pass, two_slots, zigzag }
 
 const cut_in_two = "job.nc --out out --memory 200 --clearance 5mm"
 
-const feed_warning = "line 11: a sideways feed is at or above the clearance height."
-  + " If it cuts metal, that height is too low.\n"
+const too_low =
+  "a feed ends at or above the clearance height. If it cuts metal, that height is too low.\n"
+
+const feed_warning = "line 11: {too_low}"
 
 const bracket: [u8] = embed "../examples/bracket.nc"
 
@@ -359,9 +361,6 @@ fn expect_only_warning(source: Str, options: Str, warning: Str) {
     == CommandResult { stdout: wrote_two, stderr: "gcut: warning: {warning}" }
   expect saved("sheet.txt").contains("WARNINGS\n  [ ] {warning}\n")
 }
-
-const too_low =
-  "a feed ends at or above the clearance height." + " If it cuts metal, that height is too low.\n"
 
 test "holes that end above the clearance height get a warning" with scenarios {
   holes = List.filled_by(6, i => "X{i + 1}0. Y10.\nG1 Z8. F100.\nG0 Z30.\n").join("")

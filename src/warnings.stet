@@ -1,10 +1,12 @@
 // Things that don't block a conversion, but that may mean the job isn't what we took it for.
+import ./block { Axes }
 import ./clearance { Clearance, is_raised }
-import ./job { Job }
+import ./job { Job, Line }
 import ./machine { Machine }
+import ./number { Number }
 
 pub table Concern   | message: Str {
-  feeds_while_clear | "a sideways feed is at or above the clearance height. If it cuts metal, that height is too low"
+  feeds_while_clear | "a feed ends at or above the clearance height. If it cuts metal, that height is too low"
   no_point          | "a coordinate has no decimal point. Such a Z is only clear if it's clear as steps too, but a section's lowest Z takes Z5 for Z5.0"
   fine_step         | "an incremental move is finer than 0.001mm or 0.0001in. If the controller rounds it, an opening's position will be off"
   second_offset     | "the job names a second work offset. The clearance height must clear everything on the table under every work offset"
@@ -50,6 +52,10 @@ pub fn find(job: Job, clearance: Clearance) -> List<Warning> {
 
   var found = Map<Concern, Warning>()
   for index, line in job.lines {
+    invariant every concern, warning in found { warning.concern == concern }
+    invariant found.has(:feeds_while_clear)
+      or every done in 0..index { not may_cut_while_raised(job, done, clearance) }
+
     for concern in Concern.all {
       // This one is about the whole job, so later changes of offset aren't counted.
       if concern == :second_offset and found.has(concern) { continue }
@@ -67,14 +73,15 @@ pub fn find(job: Job, clearance: Clearance) -> List<Warning> {
 }
 
 fn applies(concern: Concern, job: Job, index: Size, clearance: Clearance) -> Bool {
+  claim if concern == :feeds_while_clear and may_cut_while_raised(job, index, clearance) { result }
+
   line = job.lines[index]
   coordinates = [line.axes.x, line.axes.y, line.axes.z]
   match concern {
     :feeds_while_clear => line.is_move
-      and line.after.motion is some(motion)
-      and (motion.is_arc or (motion == :straight and goes_sideways(job, index)))
-      and clearance.is_met_by(job.machine_at(index))
+      and line.after.motion != :rapid
       and clearance.is_met_by(line.after)
+      and not only_rises(line, job.machine_at(index))
     :no_point => not clearance.whole_units
       and coordinates.any(axis => axis is some(at) and not at.has_point and at.value != 0)
     :fine_step => line.after.distance == :incremental
@@ -86,8 +93,18 @@ fn applies(concern: Concern, job: Job, index: Size, clearance: Clearance) -> Boo
   }
 }
 
-fn goes_sideways(job: Job, index: Size) -> Bool {
-  from = job.machine_at(index).position
-  to = job.machine_at(index + 1).position
-  from.x?.value != to.x?.value or from.y?.value != to.y?.value
+// Whether the move is a G1 that's known to go straight up, or nowhere.
+fn only_rises(line: Line, before: Machine) -> Bool {
+  zero = Number { value: 0, has_point: true }
+  from = if line.after.distance == :incremental {
+    Axes { x: zero, y: zero, z: zero }
+  } else {
+    before.position_under_offsets_of(line.after)
+  }
+
+  to = line.axes
+  line.after.motion == :straight
+    and (to.x is none or to.x?.value == from.x?.value)
+    and (to.y is none or to.y?.value == from.y?.value)
+    and (to.z is none or ((from.z, to.z) is (some(low), some(high)) and low.value <= high.value))
 }

@@ -14,12 +14,50 @@ fn once(concern: Concern, first_line: Int) -> List<Warning> {
 }
 
 test "an ordinary job has no warnings" {
-  expect warnings_for("X1. / G1 X1. Z6. / X2. Z-1. / X3.0001 / G91 X0.001 Z7. / M30").is_empty()
+  expect warnings_for("X1. / G1 X1. Z6. / X2. Z-1. / X3.0001 / G91 X0.001 / Z7. / M30").is_empty()
 }
 
 test "a feed across the clearance height suggests that the height is too low" {
   expect warnings_for("{each("G1 X1.", "G1 Y1.", "G2 I1.", "G3 I1.")} / M30")
     == once(:feeds_while_clear, 2)
+}
+
+test "so does one that goes down to that height, or up to it at a slant" {
+  expect warnings_for("{each("Z9. / G1 Z5.", "Z9. / G91 G1 Z-4.", "Z0. / G1 X1. Z5.")} / M30")
+    == once(:feeds_while_clear, 3)
+}
+
+test "an absolute coordinate on an axis that wasn't known may go either way" {
+  (earlier, feed) = each(
+    ("G28 Z0", "Z9."),
+    ("G28 X0", "X0 Z9."),
+    ("G28 Y0", "Y0"),
+    ("G90", "G54 Z9."),
+    ("G43 H1 Z5.", "G43 H2 Z9."),
+    ("G43 H1 G28 X0 / Z5.", "G43 H1 Z9."),
+  )
+
+  expect warnings_for("{earlier} / G1 {feed} / M30")
+    == once(:feeds_while_clear, 3 + earlier.count("/"))
+}
+
+test "a G1 that's known to go straight up or nowhere gets no warning" {
+  lines = each(
+    "G1 X0. Y0. Z5.",
+    "Z-1. / G1 Z5.",
+    "G28 X0 Y0 / G1 Z6.",
+    "G28 X0 Y0 / G91 G1 X0 Y0. Z1.",
+    "G54 G43 H1 Z5. / G54 G43 H1 G1 Z6.",
+  )
+
+  expect warnings_for("{lines} / M30").is_empty()
+}
+
+test "a feed's height is judged as a cut's is, but its direction takes Z5 for Z5.0" {
+  expect warnings_for("X1. Z9. / G1 {each("Z6", "X1 Z6000")} / M30") == once(:no_point, 3)
+
+  job = Job.read("G21 G90 G0 Z9\nG1 Z6 F9 M30")
+  expect find(job, Clearance { ..five_mm, whole_units: true }) == once(:feeds_while_clear, 2)
 }
 
 // What may share a line with a move, or come just before it, and changes what's known of its start.
