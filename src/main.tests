@@ -381,6 +381,34 @@ test "so does a pass over a ridge" with scenarios {
   with_tool(() => expect_only_warning(source, "-m 170", "line 6 and 7 more: {too_low}"))
 }
 
+test "a tool in --no-lift isn't lifted if it was fitted by hand" with scenarios {
+  with_tool(() => {
+    slot = "G1 Z-1. F100.\n" + "X10. Y10.\nX20. Y10.\nX20. Y20.\nX10. Y20.\n".repeat(3)
+    write_file("job.nc", "{pocket_start}T5\nM0 (FIT THE T-SLOT CUTTER)\nM3\n{slot}M30\n")
+    refused = run_command("job.nc --out o --memory 180 --clearance 5mm --lift 50. --no-lift 5")
+    expect refused.exit_code == 1 and refused.stdout == ""
+    expect refused.stderr.contains("at least 220 bytes")
+    expect read_file("o/section-001.nc") is none and read_file("o/sheet.txt") is none
+  })
+}
+
+test "a line can't be listed between a change by hand and the next M6" with scenarios {
+  with_tool(() => {
+    write_file(
+      "job.nc",
+      "{pocket_start}T2\nM0\nM6\nM3\nG0 X0. Y0. Z5.\n"
+        + "T5\nM0\nM3\nG1 Z-1. F100.\nG0 Z5.\nG1 Z-2.\nG0 Z5.\nM30\n",
+    )
+
+    expect run_command("job.nc --out o --memory 999 --clearance 5mm --cut-after 9,14") == failure(
+      1,
+      "line 14 can't end a section: Z is high enough, but the tool may have been changed by hand",
+    )
+
+    expect read_file("o/section-001.nc") is none and read_file("o/sheet.txt") is none
+  })
+}
+
 test "reads standard input" with scenarios {
   with_tool(() => {
     expect run_command("- -o out -m 999 -c 0.2in", input: two_slots).exit_code == 0
