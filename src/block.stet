@@ -36,7 +36,7 @@ pub table Coolant | code: Str {
   off             | "M9"
 }
 
-pub type Stop = pause | end
+pub type Stop = pause | optional_pause | end
 pub type WorkOffset = u32 where 54 <= it <= 59
 pub type ToolLength = canceled | offset(u32)
 
@@ -147,7 +147,8 @@ spec fn Block.obeys(self, word: Word) -> Bool {
     ('G', some(90)) => @distance == :absolute
     ('G', some(91)) => @distance == :incremental
     ('G', some(94)) => @basics.feed_per_minute
-    ('M', some(0 | 1)) => @stop == :pause
+    ('M', some(0)) => @stop == :pause
+    ('M', some(1)) => @stop == :optional_pause
     ('M', some(2 | 30)) => @stop == :end
     ('M', some(3)) => @spin == :forward
     ('M', some(4)) => @spin == :backward
@@ -293,7 +294,8 @@ fn Draft.add_g_code(edit self, word: Word) {
 fn Draft.add_m_code(edit self, word: Word) {
   code = word.number.whole() else fail Invalid.unknown(word)
   match code {
-    0 | 1 => set(edit @block.stop, :pause, word)
+    0 => set(edit @block.stop, :pause, word)
+    1 => set(edit @block.stop, :optional_pause, word)
     2 | 30 => set(edit @block.stop, :end, word)
     3 => set(edit @block.spin, :forward, word)
     4 => set(edit @block.spin, :backward, word)

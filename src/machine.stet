@@ -105,8 +105,8 @@ spec fn Machine.has_tool_on_any_changer(self, before: Machine, block: Block) -> 
 }
 
 spec fn Machine.doubts_follow(self, before: Machine, block: Block) -> Bool {
-  may_have_stopped =
-    block.stop == :pause or (block.spin is none and (block.changes_tool or before.is_spin_in_doubt))
+  may_have_stopped = block.stop is some(:pause | :optional_pause)
+    or (block.spin is none and (block.changes_tool or before.is_spin_in_doubt))
   may_have_canceled = block.goes_home
     or (block.tool_length is none and (block.changes_tool or before.is_length_in_doubt))
   @is_spin_in_doubt == (@spin != :stopped and may_have_stopped)
@@ -283,7 +283,7 @@ fn moved(from: Number?, word: Number?, distance: Distance) -> Number? {
 fn Machine.stop(edit self, block: Block) {
   match block.stop {
     none => {}
-    some(:pause) => @doubt_spin()
+    some(:pause | :optional_pause) => @doubt_spin()
     some(:end) => {
       @spin = :stopped
       @is_spin_in_doubt = false

@@ -1,12 +1,13 @@
 // A plain model of a real mill, and generated jobs to run on it. It calls none of the program's
 // code. Unlike the program, it always knows where the spindle is, in the machine's own coordinates.
 
-// The ways in which controllers disagree.
+// The ways in which controllers, and the people who run them, disagree.
 pub data Habits {
   pauses_stop_spindle: Bool,
   home_cancels_length: Bool,
   counts_steps: Bool,        // reads X10, which has no point, as 10 thousandths
   loads_waiting_tool: Bool,  // takes T2 and then M6 T3 to load tool 2
+  changes_by_hand: Bool,     // swaps the loaded tool for the waiting one at M0
 }
 
 // Lengths are in these steps, so that a thousandth of either unit is a whole number of them.
@@ -149,6 +150,13 @@ fn Mill.run_line(edit self, words: [Str]) {
     @waiting_tool = tool
   }
 
+  if @habits.changes_by_hand
+      and words.has("M0")
+      and @modes.has(:tool)
+      and @waiting_tool is some(tool) {
+    @modes[:tool] = tool
+  }
+
   @has_used_lengths = @has_used_lengths or @length() != 0
 
   // G28 goes home by way of the point that it names.
@@ -277,6 +285,7 @@ pub type Step =
   | choose_tool(Few)
   | change_tool(Few)
   | change_tool_in_two_lines(Few)
+  | pause_for_tool(Few)
   | rise(is_rapid: Bool, height: Small)
   | cut(x: Small, z: Small)
   | arc(is_clockwise: Bool, shape: Arc)
@@ -298,9 +307,9 @@ pub fn job_of(setup: Setup, steps: [Step]) -> Text {
       :feed(n) => "F{n}.5"
       :speed(n) => "S{n}00"
       :length(n) => "G43 H{n}"
-      :choose_tool(n) => {
+      :choose_tool(n) | :pause_for_tool(n) => {
         is_tool_waiting = true
-        "T{n}"
+        if step is :pause_for_tool(_) { "T{n} M0" } else { "T{n}" }
       }
       :change_tool(n) | :change_tool_in_two_lines(n) => {
         // A job is refused if M6 has one T on its line and another waiting.

@@ -109,6 +109,15 @@ spec fn may_end_at(job: Job, place: Size, settings: Settings) -> Bool {
   }
 }
 
+// Since the last M6 before this place, an M0 has left one tool loaded and a different one waiting.
+spec fn follows_change_by_hand(job: Job, place: Int) -> Bool {
+  line = job.lines.get(place - 1) else return false
+  is_change = line.block.stop == :pause
+    and (line.after.tool, line.after.next_tool) is (some(loaded), some(waiting))
+    and loaded != waiting
+  is_change or (not line.block.changes_tool and follows_change_by_hand(job, place - 1))
+}
+
 pub fn cut(job: Job, settings: Settings) -> List<Section> {
   // Every section fits in memory.
   claim if succeeds {
@@ -129,6 +138,13 @@ pub fn cut(job: Job, settings: Settings) -> List<Section> {
   claim if succeeds {
     every section in result {
       section.to == job.lines.size or may_end_at(job, section.to, settings)
+    }
+  }
+
+  // No section but the last ends with a tool that may have been fitted by hand.
+  claim if succeeds {
+    every section in result {
+      section.to == job.lines.size or not follows_change_by_hand(job, section.to)
     }
   }
 

@@ -312,6 +312,7 @@ test "the model mill agrees after each command, at every place that allows a cut
     home_cancels_length: is_strict,
     counts_steps: is_strict,
     loads_waiting_tool: is_strict,
+    changes_by_hand: is_strict,
   }
 
   for step in every_kind_of_step() {

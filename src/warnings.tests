@@ -105,6 +105,7 @@ test "a feed that ends high enough for a cut is warned of, unless a model mill o
       home_cancels_length: each(false, true),
       counts_steps: false,
       loads_waiting_tool: false,
+      changes_by_hand: false,
     },
   }
 
