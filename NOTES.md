@@ -11,6 +11,7 @@
 8. Below the clearance height, an added move only goes straight up, or feeds straight down at `--lift`'s feed, with the same tool and the spindle running, to exactly the point that it was lifted from. A tool in `--no-lift` is never lifted.
 9. In any sections that I get, each line that I listed in `--cut-after` is the last job line of a section. A line that can't be, under the rules above, refuses the job.
 10. If a section ends, without a lift, where a downward or sideways feed has just put the tool, I'm warned.
+11. After a line with M0 that leaves one tool loaded by M6 and a different one waiting, no section but the last ends until the next M6.
 
 ## Other rules
 - A job is refused if it moves before stating its units, G90 or G91, and a motion code, or if it cuts with no feed rate. G28 needs none of those.
@@ -20,6 +21,7 @@
 - A cut needs X, Y and Z to be known. M6 and a new work offset lose all three, G28 loses those that it names, and a new G43 or G49 loses Z. An incremental move loses its axis if it adds a number with a point to one without, and neither is zero, even with `--whole-units`. Only an absolute move finds an axis again.
 - There's no cut while G2 or G3 is in effect.
 - After M0, M1 or M6 with the spindle running, there's no cut until M3, M4 or M5.
+- For rule 11, M1 doesn't count, nor does an M0 before any M6. A refusal only says of a line that "the tool may have been changed by hand" if no other reason applies to that line.
 - In a job that uses G43, there's no cut unless it's in effect, and has been stated since the last M6 or G28. `G43 H0` counts as G49.
 - An opening goes to its Z first, and then to its X and Y.
 - An opening writes T and M6 on two lines if a different tool is waiting at its cut, even in a job with a T beside every M6.

@@ -111,6 +111,7 @@ pub table Obstacle | message: Str {
   length_in_doubt  | "G43 hasn't been stated since a tool change or G28"
   no_length        | "G43 isn't in effect, so Z isn't the height of the tool's tip"
   arc_mode         | "G2 or G3 is in effect, and can't be restated without a move"
+  tool_in_doubt    | "the tool may have been changed by hand"
   ended            | "the program has ended"
 }
 
@@ -121,6 +122,7 @@ pub spec fn can_resume(state: Machine, uses_lengths: Bool) -> Bool {
     and state.motion is not some(:clockwise | :anticlockwise)
     and not state.is_spin_in_doubt
     and not state.is_length_in_doubt
+    and not state.is_tool_in_doubt
     and (state.tool_length is some(:offset(1..)) or not uses_lengths)
     and not state.has_ended
 }
@@ -136,6 +138,7 @@ pub fn obstacle(state: Machine, uses_lengths: Bool) -> Obstacle? {
   if state.is_length_in_doubt { return :length_in_doubt }
   if uses_lengths and not state.has_tool_length() { return :no_length }
   if state.motion is some(motion) and motion.is_arc { return :arc_mode }
+  if state.is_tool_in_doubt { return :tool_in_doubt }
   none
 }
 

@@ -56,6 +56,7 @@ test "a clear place may still be one that can't be restated" {
   expect obstacle_after("{start} / T2 M6 / M3 X0 Y0 Z9") == :length_in_doubt
   expect obstacle_after("{start} / {each("G49", "G43 H0")} Z200") == :no_length
   expect obstacle_after("{start} / {each("G2", "G3")} I1 F9") == :arc_mode
+  expect obstacle_after("{start} / T2 M6 / T5 M0 / {start}") == :tool_in_doubt
   expect obstacle_after("{start} / M30") == :ended
   expect not allows_cut("5mm", "{start} / M0")
 }

@@ -1,5 +1,5 @@
 // The lines that the user lists in --cut-after, and why one of them can't end a section.
-import ./clearance { Clearance, obstacle }
+import ./clearance { Clearance, Obstacle, obstacle }
 import ./job { Job }
 import ./lift { Lifting, at_any_feed }
 import ./machine { Machine }
@@ -57,9 +57,9 @@ pub fn check(job: Job, numbers: Set<Int>, clearance: Clearance, lifting: Lifting
 // Explains a state that allows neither a cut nor a lift.
 fn why_not(state: Machine, clearance: Clearance, lifting: Lifting?, uses_lengths: Bool) -> Text {
   z = state.position.z else return "Z isn't known there"
-  in_the_way = obstacle(state, uses_lengths)?.message
   if clearance.is_met_by(state) {
-    return "Z is high enough, but {in_the_way else panic("something prevents a cut")}"
+    in_the_way = obstacle(state, uses_lengths) else panic("something prevents a cut")
+    return "Z is high enough, but {in_the_way.message}"
   }
 
   if not clearance.is_above(state) {
@@ -71,11 +71,24 @@ fn why_not(state: Machine, clearance: Clearance, lifting: Lifting?, uses_lengths
 
   too_low = "Z{z} is below the clearance height of {clearance}"
   if lifting is some(allowed) {
-    // The only other thing that a lift needs is a height that can be written.
-    cause = in_the_way else allowed.hindrance(state)?.message else "that height has too many digits"
+    cause = why_no_lift(state, clearance, allowed, uses_lengths)
     return "{too_low}, and there's no lift, since {cause}"
   }
 
   if at_any_feed.lift_from(state, clearance, uses_lengths) is none { return too_low }
   "{too_low}. If the tool can come straight up, --lift allows a cut there."
+}
+
+// Explains a state with the tool down. A change by hand is only the reason if there's no other.
+fn why_no_lift(state: Machine, clearance: Clearance, lifting: Lifting, uses_lengths: Bool) -> Text {
+  if obstacle(state, uses_lengths) is some(found) and found != :tool_in_doubt {
+    return found.message
+  }
+
+  if lifting.hindrance(state) is some(found) { return found.message }
+  if state.units is some(units) and clearance.height_in(units) is none {
+    return "that height has too many digits"
+  }
+
+  Obstacle.tool_in_doubt.message
 }

@@ -79,3 +79,18 @@ test "a lift to a height that can't be written is refused too" {
   far_up = Clearance { height: 999_999_999, units: :inches }
   expect reason_after("G1 X0. Y0. Z-1. F9. M3", at_fifty, far_up).ends_with("too many digits")
 }
+
+test "a change by hand is only given as the reason if there's no other" {
+  (line, reason) = each(
+    ("G0 Z5. M3", "but the tool may have been changed by hand"),
+    ("G0 Z5.", "since a pause or a tool change"),
+    ("G2 Z5. I1. F9. M3", "can't be restated without a move"),
+    ("G1 Z-1. F9. M3", "since the tool may have been changed by hand"),
+    ("G2 Z-1. I1. F9. M3", "can't be restated without a move"),
+    ("G1 Z-1. F9. M5", "since the spindle isn't running"),
+    ("G0 Z-1. M3", "since the job hasn't stated a feed"),
+  )
+
+  source = "G21 G90 T1 M6 M3\nT5 M0\nX0. Y0. {line}\nM30"
+  expect refusal(source, [3], at_fifty).ends_with(reason)
+}

@@ -25,11 +25,18 @@ pub data Machine {
   // tool change or a trip home cancels G43. The doubt lasts until the job states the setting again.
   is_spin_in_doubt: Bool = false,
   is_length_in_doubt: Bool = false,
+
+  // The waiting tool may have been fitted by hand at an M0. That doubt lasts until the next M6.
+  is_tool_in_doubt: Bool = false,
   has_ended: Bool = false,
 }
 
 // H0 is always a length of zero, so G43 H0 is another way to write G49.
 pub fn Machine.has_tool_length(self) -> Bool { @tool_length is some(:offset(h)) and h != 0 }
+
+pub fn Machine.has_other_tool_waiting(self) -> Bool {
+  (@tool, @next_tool) is (some(loaded), some(waiting)) and loaded != waiting
+}
 
 // With no S at all, the speed may have been set by hand.
 pub fn Machine.is_spindle_running(self) -> Bool { @spin != :stopped and @speed?.value != 0 }
@@ -109,8 +116,13 @@ spec fn Machine.doubts_follow(self, before: Machine, block: Block) -> Bool {
     or (block.spin is none and (block.changes_tool or before.is_spin_in_doubt))
   may_have_canceled = block.goes_home
     or (block.tool_length is none and (block.changes_tool or before.is_length_in_doubt))
+  may_have_swapped = block.stop == :pause
+    and (@tool, @next_tool) is (some(loaded), some(waiting))
+    and loaded != waiting
   @is_spin_in_doubt == (@spin != :stopped and may_have_stopped)
     and @is_length_in_doubt == (@has_tool_length() and may_have_canceled)
+    and @is_tool_in_doubt
+      == (may_have_swapped or (before.is_tool_in_doubt and not block.changes_tool))
 }
 
 spec fn Machine.position_follows(self, before: Machine, block: Block) -> Bool {
@@ -210,6 +222,7 @@ fn Machine.set_tool(edit self, block: Block) {
   if not block.changes_tool { return }
   if @next_tool is none { fail Untrackable.no_tool }
   @tool = @next_tool.take()
+  @is_tool_in_doubt = false
   @doubt_spin()
   @doubt_length()
 }
@@ -283,7 +296,11 @@ fn moved(from: Number?, word: Number?, distance: Distance) -> Number? {
 fn Machine.stop(edit self, block: Block) {
   match block.stop {
     none => {}
-    some(:pause | :optional_pause) => @doubt_spin()
+    some(:optional_pause) => @doubt_spin()
+    some(:pause) => {
+      @doubt_spin()
+      if @has_other_tool_waiting() { @is_tool_in_doubt = true }
+    }
     some(:end) => {
       @spin = :stopped
       @is_spin_in_doubt = false

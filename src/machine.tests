@@ -58,6 +58,15 @@ test "a setting that controllers treat differently is in doubt until it's stated
   expect not machine_after("{start} / {each("T2 M6 / G43 H2", "G49 / G28 Z9")}").is_length_in_doubt
 }
 
+test "the tool is in doubt from an M0 that leaves a different one waiting, until the next M6" {
+  doubtful = each("T5 / M0", "M0 T5", "T5 / M0 / T1 / M0 / M3", "T5 M0 / M6 / T1 M0")
+  expect machine_after("{start} / {doubtful}").is_tool_in_doubt
+
+  sure = each("M0", "T1 M0", "T5 M1", "M0 / T5", "T5 M6 M0", "T5 M0 / M6", "T5 M0 / M0 M6")
+  expect not machine_after("{start} / {sure}").is_tool_in_doubt
+  expect not machine_after("T1 / M0 / T5 / M0").is_tool_in_doubt
+}
+
 test "the end of the program stops the spindle and the coolant" {
   state = machine_after("{start} M8 / {each("M2", "M30")}")
   expect state.has_ended and state.spin == :stopped and not state.flood

@@ -354,6 +354,8 @@ test "a malformed list of lines, or a 0, exits with 2" with scenarios {
   })
 }
 
+const tool_one = "G21 G90\nT1 M6\nS900 M3\n"
+
 // The job is cut in two, and this is the only warning, on standard error and on the sheet.
 fn expect_only_warning(source: Str, options: Str, warning: Str) {
   write_file("job.nc", source)
@@ -364,27 +366,29 @@ fn expect_only_warning(source: Str, options: Str, warning: Str) {
 
 test "holes that end above the clearance height get a warning" with scenarios {
   holes = List.filled_by(6, i => "X{i + 1}0. Y10.\nG1 Z8. F100.\nG0 Z30.\n").join("")
-  source = "G21 G90\nT1 M6\nS900 M3\nG0 Z30.\n{holes}M30\n"
+  source = "{tool_one}G0 Z30.\n{holes}M30\n"
   with_tool(() => expect_only_warning(source, "-m 170", "line 6 and 5 more: {too_low}"))
 }
 
 test "so do incremental feeds across that height, from an unknown X and Y" with scenarios {
-  source = "G21 G90\nT1 M6\nS900 M3\nG0 Z5.\nG91 G1 X50. F100.\nY10.\nX-50.\n"
-    + "G90 G0 X0. Y0.\nG1 Z-1.\nM30\n"
+  source = "{tool_one}G0 Z5.\nG91 G1 X50. F100.\nY10.\nX-50.\n" + "G90 G0 X0. Y0.\nG1 Z-1.\nM30\n"
   warning = "line 5 and 2 more: {too_low}"
   with_tool(() => expect_only_warning(source, "-m 999 --cut-after 8", warning))
 }
 
 test "so does a pass over a ridge" with scenarios {
   ridge = "X10. Z8.\nX20. Z0.\nX10. Z8.\nX0. Z0.\n".repeat(4)
-  source = "G21 G90\nT1 M6\nS900 M3\nG0 X0. Y0. Z30.\nG1 Z0. F100.\n{ridge}Z10.\nX0. Z30.\nM30\n"
+  source = "{tool_one}G0 X0. Y0. Z30.\nG1 Z0. F100.\n{ridge}Z10.\nX0. Z30.\nM30\n"
   with_tool(() => expect_only_warning(source, "-m 170", "line 6 and 7 more: {too_low}"))
 }
 
 test "a tool in --no-lift isn't lifted if it was fitted by hand" with scenarios {
   with_tool(() => {
     slot = "G1 Z-1. F100.\n" + "X10. Y10.\nX20. Y10.\nX20. Y20.\nX10. Y20.\n".repeat(3)
-    write_file("job.nc", "{pocket_start}T5\nM0 (FIT THE T-SLOT CUTTER)\nM3\n{slot}M30\n")
+    write_file(
+      "job.nc",
+      "{tool_one}G0 X0. Y0. Z5.\nT5\nM0 (FIT THE T-SLOT CUTTER)\nM3\n{slot}M30\n",
+    )
     refused = run_command("job.nc --out o --memory 180 --clearance 5mm --lift 50. --no-lift 5")
     expect refused.exit_code == 1 and refused.stdout == ""
     expect refused.stderr.contains("at least 220 bytes")
@@ -396,7 +400,7 @@ test "a line can't be listed between a change by hand and the next M6" with scen
   with_tool(() => {
     write_file(
       "job.nc",
-      "{pocket_start}T2\nM0\nM6\nM3\nG0 X0. Y0. Z5.\n"
+      "{tool_one}G0 X0. Y0. Z5.\nT2\nM0\nM6\nM3\nG0 X0. Y0. Z5.\n"
         + "T5\nM0\nM3\nG1 Z-1. F100.\nG0 Z5.\nG1 Z-2.\nG0 Z5.\nM30\n",
     )
 

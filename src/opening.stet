@@ -45,7 +45,7 @@ fn blocks(state: Machine, style: Style, lift: Lift?) -> [Block; 15] {
   is_spinning = state.spin != :stopped
 
   // A changer that loads the waiting tool would take T1 M6 for the one that the last section left.
-  is_split = style.splits_change or (state.next_tool is not none and state.next_tool != state.tool)
+  is_split = style.splits_change or state.has_other_tool_waiting()
   [
     Block { units: state.units },
     Block { basics: state.basics },

@@ -111,6 +111,8 @@ spec fn may_end_at(job: Job, place: Size, settings: Settings) -> Bool {
 
 // Since the last M6 before this place, an M0 has left one tool loaded and a different one waiting.
 spec fn follows_change_by_hand(job: Job, place: Int) -> Bool {
+  claim result == (job.lines.get(place - 1) is some(last) and last.after.is_tool_in_doubt)
+
   line = job.lines.get(place - 1) else return false
   is_change = line.block.stop == :pause
     and (line.after.tool, line.after.next_tool) is (some(loaded), some(waiting))

@@ -57,6 +57,12 @@ test "a refusal says why a clear place wasn't used" {
     .contains("Z is high enough after line 1, but X or Y isn't known.")
 }
 
+test "a refusal names a change by hand, and doesn't offer a lift after it" {
+  message = refusal(finishing_pass().replace("S8000", "T5 M0\nS8000"), 160)
+  expect message.contains("after line 5, but the tool may have been changed by hand.")
+  expect not message.contains("--lift")
+}
+
 test "a refusal names the line that mixed numbers with and without a point" {
   axis = each("X", "Y", "Z")
   source =
