@@ -11,6 +11,9 @@ const too_low =
 
 const feed_warning = "line 11: {too_low}"
 
+const offset_warning = "line 9: the job names a second work offset. The clearance height must clear"
+  + " everything on the table under every work offset.\n"
+
 const bracket: [u8] = embed "../examples/bracket.nc"
 
 fn with_tool(scene: fn()) {
@@ -143,12 +146,10 @@ test "M6 and T on one line are refused while another tool is waiting" with scena
 
 test "a second work offset gets a warning, on the sheet and on standard error" with scenarios {
   with_tool(() => {
-    warning = "line 9: the job names a second work offset. The clearance height must clear"
-      + " everything on the table under every work offset.\n"
     write_file("job.nc", two_pockets("G21 G90 G54\nG0 X0. Y0.", "G0 Z5.\nG55\nG0 X0. Y0. Z5."))
     expect run_command("job.nc --out o --memory 150 --clearance 5mm")
-      == CommandResult { stdout: wrote_two, stderr: "gcut: warning: {warning}" }
-    expect read_file("o/sheet.txt") is some(review) and review.contains("[ ] {warning}")
+      == CommandResult { stdout: wrote_two, stderr: "gcut: warning: {offset_warning}" }
+    expect read_file("o/sheet.txt") is some(review) and review.contains("[ ] {offset_warning}")
   })
 }
 
@@ -411,6 +412,12 @@ test "a line can't be listed between a change by hand and the next M6" with scen
 
     expect read_file("o/section-001.nc") is none and read_file("o/sheet.txt") is none
   })
+}
+
+test "G55 after moves in the controller's own offset is a second one" with scenarios {
+  source = "{tool_one}G0 X0. Y0. Z5.\nG1 Z-1. F100.\nG0 Z5.\nG1 Z-2.\nG0 Z5.\n"
+    + "G55\nG0 X0. Y0. Z5.\nG1 Z-1.\nG0 Z5.\nM30\n"
+  with_tool(() => expect_only_warning(source, "-m 999 --cut-after 6", offset_warning))
 }
 
 test "reads standard input" with scenarios {
