@@ -150,17 +150,25 @@ test "a job in inches may take finer steps" {
   expect find(Job.read("G20 G91 G0 {axis}0.00015 M30"), clearance) == once(:fine_step, 1)
 }
 
-test "one warning names the line that first has a second work offset" (offsets: List<WorkOffset?>) {
-  var lines = List<Text>(), first_lines = Map<WorkOffset, Int>()
-  for index, offset in offsets {
-    lines.push(offset.map(code => "G{code}") else "X1.")
+table Action | words: Str    | is_move: Bool {
+  stay       | "M8"          | false
+  go_home    | "G28 Z0"      | false
+  rapid      | "G90 G0 X1."  | true
+  step       | "G91 G1 Z-1." | true
+  circle     | "G90 G2 I1."  | true
+}
+
+test "one warning names the line that first has a second work offset, named or not" (
+  lines: List<(WorkOffset?, Action)>,
+) {
+  var source = "G21 F9\n", first_lines = Map<WorkOffset, Int>()
+  for index, (named, action) in lines {
+    source += "{named.map(code => "G{code}") else ""} {action.words}\n"
+    offset: WorkOffset? = named
+      else if action.is_move and first_lines.is_empty() { 54 } else { none }
     if offset is some(code) and not first_lines.has(code) { first_lines[code] = index + 2 }
   }
 
-  found = warnings_for((lines + ["M30"]).join(" / ")).map(warning => "{warning}")
-  if first_lines.values().get(1) is some(line) {
-    expect found is [only] and only.starts_with("line {line}: ") and only.contains("work offset")
-  } else {
-    expect found.is_empty()
-  }
+  expected = first_lines.values().get(1).map(line => once(:second_offset, line)) else []
+  expect find(Job.read("{source}M30"), five_mm) == expected
 }
