@@ -40,6 +40,6 @@
 - A section's lowest Z on the sheet counts its opening, and the point that a G28 goes home by way of. If a line may go down to a height that isn't known, the sheet names that line instead.
 - The lowest Z takes `Z5` for `Z5.0`, with or without `--whole-units`.
 - A job with no M2 or M30 is given the closing stops, and a warning.
-- A job that names two or more different work offsets gets one warning, at the line that first names the second, even if it needs no cut.
+- A job that names two or more different work offsets gets one warning, at the line that first names the second, even if it needs no cut. For that warning alone, a move that's made with no offset named yet counts as naming G54. G28 doesn't count.
 - Every G1, G2 or G3 move that ends at or above the clearance height, judged as a cut is, gets a warning. The one exception is a G1 that's known to go straight up or nowhere, taking `Z5` for `Z5.0`. An absolute coordinate may go either way if its axis wasn't known, or is lost to an offset on the same line.
 - There's also a warning for an incremental move finer than 0.001mm or 0.0001in. Warnings go on the sheet and to standard error, and don't change the exit code.

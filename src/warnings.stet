@@ -87,8 +87,7 @@ fn applies(concern: Concern, job: Job, index: Size, clearance: Clearance) -> Boo
     :fine_step => line.after.distance == :incremental
       and line.after.units is some(units)
       and coordinates.any(axis => axis is some(step) and step.value % units.step() != 0)
-    :second_offset =>
-      job.machine_at(index).work_offset is some(earlier) and line.after.work_offset != earlier
+    :second_offset => changes_offset(job, index)
     :no_end => index == job.lines.size - 1 and not job.has_end()
   }
 }
@@ -107,4 +106,11 @@ fn only_rises(line: Line, before: Machine) -> Bool {
     and (to.x is none or to.x?.value == from.x?.value)
     and (to.y is none or to.y?.value == from.y?.value)
     and (to.z is none or ((from.z, to.z) is (some(low), some(high)) and low.value <= high.value))
+}
+
+// A move that's made with no offset named yet counts as naming G54.
+fn changes_offset(job: Job, index: Size) -> Bool {
+  named = job.lines[index].after.work_offset else return false
+  if job.machine_at(index).work_offset is some(earlier) { return named != earlier }
+  named != 54 and job.lines[..index].any(line => line.is_move)
 }
