@@ -1,0 +1,39 @@
+#!/bin/sh
+# Times the search for the fewest lifts, on jobs where a pass only fits under a short section number.
+set -eu
+
+# Each run of the program gets this many seconds of processor time.
+ulimit -t 30
+
+# Writes $1 passes of $2 moves, and then $3 passes of $4 moves with the tool $5.
+write_job() {
+  awk -v P="$1" -v L="$2" -v Q="$3" -v N="$4" -v tool="$5" 'BEGIN {
+    print "G21 G90\nT1 M6\nS8000 M3\nG0 X10. Y10. Z5."
+    for (p = 0; p < P + Q; p++) {
+      if (p == P && tool != 1) printf "T%d M6\nM3\nG0 X10. Y10. Z5.\n", tool
+      print "G1 Z-1. F200."
+      for (i = 0; i < (p < P ? L : N); i++) printf "X%d.5 Y%d.5\n", 10 + i % 2 * 80, 10 + i % 80
+      print "G0 Z5."
+    }
+    print "M30"
+  }' > job.nc
+}
+
+cut_job() {
+  rm -rf o
+  "$PROGRAM" job.nc --out o --memory "$1" --clearance 5mm --lift 50. --no-lift 2 > out
+}
+
+write_job 15000 60 1 110 2
+cut_job 1406
+
+write_job 1700 170 1 330 2
+cut_job 4045
+
+write_job 12000 60 2000 110 1
+cut_job 1414
+grep -qF 'Wrote 14,054 sections, with 1,999 lifts.' out
+
+write_job 1700 170 1000 330 1
+cut_job 4053
+grep -qF 'Wrote 2,709 sections, with 999 lifts.' out
