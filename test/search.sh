@@ -24,6 +24,30 @@ cut_job() {
   "$PROGRAM" job.nc --out o --memory "$1" --clearance 5mm --lift 50. --no-lift 2 > out
 }
 
+asked_for() { sed -n 's/.*at least \([0-9]*\) bytes.*/\1/p' err; }
+
+# A section's number only decides whether the longest pass fits in the six memories below the least
+# that needs no lift. Each has to get sections in time, or a refusal that asks for one that does.
+cut_near_the_edge() {
+  write_job "$@"
+  if "$PROGRAM" job.nc --out refused --memory 1 --clearance 5mm 2> err; then exit 1; fi
+  edge=$(asked_for)
+  for memory in $(seq "$edge" -1 $((edge - 6))); do
+    if cut_job "$memory" 2> err; then
+      least=$memory
+    elif [ "$(asked_for)" != "$least" ]; then
+      echo "the job $* got no answer at $memory bytes: $(cat err)"
+      exit 1
+    fi
+  done
+}
+
+# About a hundred sections, and thousands, with long passes that may be lifted and that may not.
+cut_near_the_edge 150 600 1 1100 2
+cut_near_the_edge 120 600 40 1100 1
+cut_near_the_edge 13000 12 1 20 2
+cut_near_the_edge 11000 12 1500 22 1
+
 write_job 15000 60 1 110 2
 cut_job 1406
 
