@@ -30,6 +30,7 @@
 - With `--no-lift`, there's no lift until the job has loaded a tool. If that option is given twice, both lists count.
 - A lift goes up to the clearance height, rounded up to 0.001mm or 0.0001in, and written with a point. There's no lift if that takes more than 9 digits before the point.
 - A job gets the fewest lifts, and then the fewest sections, among the ways that cut after every listed line. If one of those ways has no lift, `--lift` doesn't change its sections.
+- The one exception is where that best way has lifts and 100 sections or more, and can't be found in seconds. The job then gets a way that's at least as good as the best for a memory six bytes smaller. It's never refused for that, and the memory that a refusal asks for always works. The search is limited by its steps and not by a clock, so every run gives the same sections.
 - With `--lift`, the sheet counts the lifts even if there are none.
 - A line in `--cut-after` needs all that any cut does. If the tool is down there, it needs `--lift` and all that a lift does, and counts as a lift even if the job would fit without one.
 - A listed line needs a command after it, so a comment after the job's last command is refused, even in a job with no M2 or M30.

@@ -1,7 +1,14 @@
 // Chooses the cuts that need the fewest lifts, and then the fewest sections.
 //
 // It isn't enough to keep the best way to each place. The title of section 10 is a byte longer than
-// that of section 9, so a lift that saves a section may be what lets a later one fit.
+// that of section 9, so a lift that saves a section may be what lets a later one fit. But a large
+// job can have thousands of ways to trade lifts for sections, which is too many to follow.
+
+// The most that a search's width times its places may come to. That takes about a second.
+const usual_effort = 1 << 24
+
+// Every useful plan with fewer sections than this is followed, whatever the effort.
+const many_sections = 100
 
 // Where one section could end and the next begin, with the bytes that each would need there.
 pub data Place {
@@ -38,7 +45,16 @@ data Plan {
 
 // Returns the indexes of the places to cut at, or none if the job can't fit. `room` is what a
 // section has for all but its number: its opening, its lines and its closing.
-pub fn best_cuts(places: [Place], end: Place, room: Int) -> List<Size>? {
+//
+// If the best plan has many sections and takes more than `effort` to find, this may return another.
+// That's at least as good as the best for a room six bytes smaller, since the plan with the fewest
+// lifts to each place is always followed, and six bytes make up for numbers of up to seven digits.
+pub fn best_cuts(
+  places: [Place],
+  end: Place,
+  room: Int,
+  effort: Int = usual_effort,
+) -> List<Size>? {
   claim if result is some(cuts) {
     every index, place in places { not place.is_required or cuts.has(index) }
   }
@@ -46,14 +62,23 @@ pub fn best_cuts(places: [Place], end: Place, room: Int) -> List<Size>? {
   // If a real plan beats every estimate, then it beats all the plans that they stood for.
   var width = 2
   loop {
-    best = try search(places, end, room, width)
+    best = try search(places, end, room, width, :estimated)
     if not best.is_estimate { return in_order(best.cuts) }
+    if 2 * width * places.size > effort { break }
     width *= 2
   }
+
+  in_order((try search(places, end, room, width: 2, excess: :dropped)).cuts)
 }
 
-// Follows at most `width` plans from each place.
-fn search(places: [Place], end: Place, room: Int, width: Int) -> Plan? {
+// What becomes of the plans past a search's width. Either way, one with the fewest sections is
+// left, so a job that fits always gets a plan.
+type Excess =
+  | estimated  // they're merged into one estimate
+  | dropped    // unless they have few sections
+
+// Follows `width` plans from each place.
+fn search(places: [Place], end: Place, room: Int, width: Int, excess: Excess) -> Plan? {
   claim if result is some(plan) { has_required(plan.cuts, places, places.size) }
 
   cuts = Frozen.of(Cuts.no_cuts)
@@ -63,7 +88,7 @@ fn search(places: [Place], end: Place, room: Int, width: Int) -> Plan? {
   for index, place in places {
     invariant every plan in open { has_required(plan.cuts, places, index) }
 
-    ending = best_ending_at(place, open, width)
+    ending = best_ending_at(place, open, width, excess)
     if place.is_required { open.clear() }
     for plan in take ending {
       invariant every kept in open { has_required(kept.cuts, places, index + 1) }
@@ -76,12 +101,12 @@ fn search(places: [Place], end: Place, room: Int, width: Int) -> Plan? {
     open.dedup_by(plan => (plan.lifts, plan.sections))
   }
 
-  best_ending_at(end, open, width).first()
+  best_ending_at(end, open, width, excess).first()
 }
 
 // Of the plans whose last section can end here, keeps those that have fewer sections than any with
-// fewer lifts. There can be thousands, so those past the width are merged into one estimate.
-fn best_ending_at(place: Place, open: [Plan], width: Int) -> List<Plan> {
+// fewer lifts. There can be thousands, so `excess` says what to do with those past the width.
+fn best_ending_at(place: Place, open: [Plan], width: Int, excess: Excess) -> List<Plan> {
   claim every kept in result {
     any plan in open { plan.cuts == kept.cuts }
   }
@@ -92,9 +117,13 @@ fn best_ending_at(place: Place, open: [Plan], width: Int) -> List<Plan> {
     if best.last() is some(last) and last.sections <= plan.sections { continue }
     if best.size < width {
       best.push(plan)
-    } else {
+    } else if excess == :estimated {
       best[width - 1].sections = plan.sections
       best[width - 1].is_estimate = true
+    } else if plan.sections < many_sections {
+      best.push(plan)
+    } else {
+      best[width - 1] = plan
     }
   }
 

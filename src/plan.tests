@@ -49,6 +49,18 @@ fn fewest_lifts_and_sections(places: [Place], end: Place, room: Int) -> (Int, In
   totals.min()
 }
 
+// Checks the plan that's found, and counts its lifts and sections.
+fn planned(places: [Place], end: Place, room: Int, effort: Int) -> (Int, Int)? {
+  cuts = try best_cuts(places, end, room, effort)
+  ends = [clear_at(0)] + cuts.map(index => places[index]) + [end]
+  for number in 1..ends.size {
+    expect section_fits(number, ends[number - 1], ends[number], room)
+  }
+
+  expect places.all(place => not place.is_required or ends.has(place))
+  (ends.count(place => place.is_lift), cuts.size + 1)
+}
+
 test "no other choice of cuts has fewer lifts, or as few and fewer sections" (
   stretches: List<Stretch>,
   spare: Few,
@@ -58,19 +70,8 @@ test "no other choice of cuts has fewer lifts, or as few and fewer sections" (
   places = each(free, requiring(free, picks.first_items(5)))
   end = clear_at((places.last()?.offset else 0) + 1)
   room = 7 + spare + each(0, 4)
-  fewest = fewest_lifts_and_sections(places, end, room)
-  cuts = best_cuts(places, end, room) else {
-    expect fewest is none
-    return
-  }
-
-  ends = [clear_at(0)] + cuts.map(index => places[index]) + [end]
-  for number in 1..ends.size {
-    expect section_fits(number, ends[number - 1], ends[number], room)
-  }
-
-  expect places.all(place => not place.is_required or ends.has(place))
-  expect fewest == (ends.count(place => place.is_lift), cuts.size + 1)
+  expect planned(places, end, room, usual_effort) == fewest_lifts_and_sections(places, end, room)
+  expect best_cuts(places, end, room, effort: 0) == best_cuts(places, end, room)
 }
 
 // Each pair of sections' worth of lines takes three sections with no lift, or two with one.
@@ -86,9 +87,48 @@ fn pairs_of_sections(count: Size) -> List<Place> {
 test "just enough lifts are spent to keep a section's number short, if it only fits that way" {
   (pairs, longest, lifts) = each((2, 99, 0), (3, 99, 1), (4, 99, 4), (40, 98, 22), (40, 97, 0))
   places = pairs_of_sections(pairs)
-  cuts = best_cuts(places, clear_at(pairs * 180 + longest), room: 100) else panic("it fits")
+  effort = each(0, usual_effort)
+  cuts = best_cuts(places, clear_at(pairs * 180 + longest), 100, effort) else panic("it fits")
   expect cuts.count(index => places[index].is_lift) == lifts
   expect cuts.size == 3 * pairs - lifts
+}
+
+// Enough to bring a job to either side of its hundredth section.
+type Pairs = Int where 30 <= it <= 52
+
+// The pairs, then a pass that only fits whole before section 100, and then more pairs.
+data LongJob { before: Pairs, has_lift_in_pass: Bool, after: Few, required: u8? }
+
+fn LongJob.places(self) -> List<Place> {
+  start = @before * 180
+  pass_end = start + 98
+  var places = pairs_of_sections(@before)
+  if @has_lift_in_pass { places.push(lift_at(start + 50)) }
+  places.push(clear_at(pass_end))
+  places += pairs_of_sections(@after)
+    .map(place => Place { ..place, offset: pass_end + place.offset })
+  if @required is some(pick) { requiring(places, [pick]) } else { places }
+}
+
+test "a search that's cut short is exact below 100 sections, and loses at most six bytes above" (
+  job: LongJob,
+) {
+  set_time_limit(120s)
+  var places = job.places()
+  end = places.pop() else panic("the pass has an end")
+  fewest = fewest_lifts_and_sections(places, end, room: 100)
+  found = planned(places, end, room: 100, effort: 0)
+  expect planned(places, end, room: 100, effort: usual_effort) == fewest
+  expect (found is none) == (fewest is none)
+  if fewest is some((_, sections)) and sections < 100 { expect found == fewest }
+  if fewest_lifts_and_sections(places, end, room: 94) is some(bound) {
+    expect found is some(totals) and totals <= bound
+  }
+}
+
+test "a search that's cut short still fits a job that needs most of its lifts" {
+  places = pairs_of_sections(499)
+  expect planned(places, clear_at(499 * 180 + 97), room: 100, effort: 0) == (499, 999)
 }
 
 test "a lift that saves a section is made if it saves as many lifts later" {
