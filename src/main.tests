@@ -420,6 +420,26 @@ test "G55 after moves in the controller's own offset is a second one" with scena
   with_tool(() => expect_only_warning(source, "-m 999 --cut-after 6", offset_warning))
 }
 
+test "a job that was saved under DOS is read without its last Ctrl-Z bytes" with scenarios {
+  with_tool(() => {
+    lines = "G21 G90\r\nG0 X0. Y0. Z5.\r\nM30\r\n%\r\n"
+    write_file("job.nc", "%\r\n{lines}{each("", "\u{1a}\u{1a}")}")
+    expect run_command("job.nc --out o --memory 999 --clearance 5mm")
+      == CommandResult { stdout: "Wrote 1 section. Review sheet.txt before you run any.\n" }
+    expect saved("section-001.nc") == "%\r\n(SECTION 1)\r\n{lines}"
+    expect saved("sheet.txt").contains("WARNINGS\n  None\n")
+  })
+}
+
+test "a Ctrl-Z before the end of the file refuses the job" with scenarios {
+  with_tool(() => {
+    write_file("job.nc", "G21 G90\r\nG0 X0. Y0. Z5.\r\n\u{1a}\r\nG1 Z-1. F100.\r\nM30\r\n\u{1a}")
+    expect run_command("job.nc --out o --memory 999 --clearance 5mm")
+      == failure(1, "line 3: unexpected byte 0x1a")
+    expect read_file("o/section-001.nc") is none and read_file("o/sheet.txt") is none
+  })
+}
+
 test "reads standard input" with scenarios {
   with_tool(() => {
     expect run_command("- -o out -m 999 -c 0.2in", input: two_slots).exit_code == 0
