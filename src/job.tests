@@ -32,6 +32,29 @@ test "a job that has CR LF keeps it" {
   expect concat([job.head, job.body, job.tail]) == "%\r\nG21\r\nG90\r\n%\r\n".bytes
 }
 
+type RunLength = Int where 1 <= it <= 128
+
+test "Ctrl-Z bytes change nothing at the very end of a job, and refuse it anywhere else" (
+  setup: Setup,
+  steps: List<Step>,
+  length: RunLength,
+  pick: u16,
+) {
+  ending = each("", "\n", "\r\n", " ", " (DONE)", " ; done", "\n%", "\r\n%\r\n")
+  source = job_of(setup, steps).trim_end() + ending
+  run = "\u{1a}".repeat(length)
+  plain = Job.read(source)
+  padded = Job.read(source + run)
+  expect padded.head == plain.head and padded.body == plain.body and padded.tail == plain.tail
+  expect padded.file_lines == plain.file_lines
+
+  for at in [pick % source.size, source.size - 1] {
+    line = source[..at].count("\n") + 1
+    expect refusal("{source[..at]}{run}{source[at..]}{run}")
+      .starts_with("line {line}: unexpected byte")
+  }
+}
+
 test "a refusal names its line" {
   expect refusal("G21\n\nG81 Z-5 R2") == "line 3: unknown command G81"
   expect refusal("G21\n/M8") == "line 2: unknown command /"
