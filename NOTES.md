@@ -38,6 +38,7 @@
 - A list of lines has only digits and commas. A number too large for a signed 64-bit integer makes it malformed.
 - Each section has the job's own `%` marks and O number, if any, and a comment with its section number.
 - Blank lines, spaces around a line and comments after the end are dropped. If any line ends in CR LF, every line written does.
+- A run of 0x1a bytes at the very end of the file is ignored, and isn't a line. Anywhere else, even in a comment, that byte refuses the job.
 - A section's lowest Z on the sheet counts its opening, and the point that a G28 goes home by way of. If a line may go down to a height that isn't known, the sheet names that line instead.
 - The lowest Z takes `Z5` for `Z5.0`, with or without `--whole-units`.
 - A job with no M2 or M30 is given the closing stops, and a warning.

@@ -155,11 +155,12 @@ type Reader {
 fn Reader.has_commands(self) -> Bool { @job.commands_end > 0 }
 
 const byte_order_mark: [u8] = [0xef, 0xbb, 0xbf]
+const ctrl_z = ascii_set("\u{1a}")  // DOS ends a file with one or more
 
 spec fn lines_in(source: [u8]) -> [[u8]] {
   claim every line in result { line.size <= source.size }
 
-  (source.strip_prefix(byte_order_mark) else source).parts('\n')
+  (source.strip_prefix(byte_order_mark) else source).trim_end_chars(ctrl_z).parts('\n')
 }
 
 // True of any line but a blank one, a comment, a mark or the program's number.
@@ -199,9 +200,10 @@ pub fn Job.read(source: [u8]) -> Job {
     every i, line in file { not is_command(line.trim()) or has_line(result.lines, i + 1) }
   }
 
-  var reader = Reader { job: Job { newline: if source.contains("\r\n") { "\r\n" } else { "\n" } } }
+  text = (source.strip_prefix(byte_order_mark) else source).trim_end_chars(ctrl_z)
+  var reader = Reader { job: Job { newline: if text.contains("\r\n") { "\r\n" } else { "\n" } } }
   var number = 0
-  for line in (source.strip_prefix(byte_order_mark) else source).split('\n') {
+  for line in text.split('\n') {
     invariant 0 <= number <= file.size and _rest.remaining() == file[number..]
     invariant every done in file[..number] { is_in_subset(done.trim()) }
     invariant are_drawn_from(reader.job.lines, file, number)
@@ -223,7 +225,7 @@ pub fn Job.read(source: [u8]) -> Job {
   if not reader.has_commands() { fail BadJob.no_commands }
 
   // A line end at the end of the file doesn't begin another line.
-  reader.job.file_lines = if source.ends_with("\n") { number - 1 } else { number }
+  reader.job.file_lines = if text.ends_with("\n") { number - 1 } else { number }
   reader.finish()
 }
 
