@@ -1,8 +1,7 @@
-import ./helpers { at_fifty, finishing_pass, two_slots }
+import ./helpers { at_fifty, finishing_pass, five_mm, two_slots }
 import ./lift { Lifting }
 import ./sections { cut }
 
-const five_mm = Clearance { height: 5, units: :millimeters }
 const plain = Settings { memory: 200, clearance: five_mm }
 const with_lifts = Settings { memory: 160, clearance: five_mm, lifting: at_fifty }
 

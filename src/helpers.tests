@@ -1,5 +1,6 @@
 // Helpers that the tests of several modules share.
 import ./block { Block }
+import ./clearance { Clearance }
 import ./lift { Lifting }
 import ./machine { Machine }
 import ./number { Number }
@@ -32,6 +33,9 @@ pub const two_slots = """
   %
 
   """
+
+pub const five_mm = Clearance { height: 5, units: :millimeters }
+pub const five_mm_in_whole_units = Clearance { ..five_mm, whole_units: true }
 
 pub const at_fifty = Lifting { feed: Number { value: 50, has_point: true } }
 

@@ -1,6 +1,5 @@
-import ./helpers { machine_after }
+import ./helpers { at_fifty, machine_after }
 
-const fifty = Number { value: 50, has_point: true }
 const in_a_cut = "G21 G90 G1 X0. Y0. Z-1. F100. M3"
 
 fn lift_height(
@@ -11,7 +10,7 @@ fn lift_height(
 ) -> Text? {
   given = Clearance.read(height) else panic("the test's height is valid")
   clearance = Clearance { ..given, whole_units }
-  Lifting { feed: fifty, no_lift }.lift_from(
+  Lifting { ..at_fifty, no_lift }.lift_from(
     machine_after(lines),
     clearance,
     uses_lengths: lines.contains("G43"),

@@ -1,6 +1,4 @@
-import ./helpers { at_fifty, two_slots }
-
-const five_mm = Clearance { height: 5, units: :millimeters }
+import ./helpers { at_fifty, five_mm, two_slots }
 
 fn refusal(
   source: Str,

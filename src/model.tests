@@ -236,7 +236,7 @@ fn Mill.move(edit self, take label: Text?, targets: [Int?; 3], take arc: List<Te
 }
 
 pub type Small = Int where -9 <= it <= 9
-pub type Few = Int where 1 <= it <= 3
+pub type OneToThree = Int where 1 <= it <= 3
 
 pub table Setting | words: Str {
   absolute        | "G90"
@@ -279,13 +279,13 @@ pub table Arc | words: Str {
 
 pub type Step =
   | set(Setting)
-  | feed(Few)
-  | speed(Few)
-  | length(Few)
-  | choose_tool(Few)
-  | change_tool(Few)
-  | change_tool_in_two_lines(Few)
-  | pause_for_tool(Few)
+  | feed(OneToThree)
+  | speed(OneToThree)
+  | length(OneToThree)
+  | choose_tool(OneToThree)
+  | change_tool(OneToThree)
+  | change_tool_in_two_lines(OneToThree)
+  | pause_for_tool(OneToThree)
   | rise(is_rapid: Bool, height: Small)
   | cut(x: Small, z: Small)
   | arc(is_clockwise: Bool, shape: Arc)

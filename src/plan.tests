@@ -1,7 +1,7 @@
-type Few = Int where 0 <= it <= 3
+type UpToThree = Int where 0 <= it <= 3
 
 // Some lines of a job, and the place after them.
-data Stretch { extra_bytes: Few, opening: Few, is_lift: Bool }
+data Stretch { extra_bytes: UpToThree, opening: UpToThree, is_lift: Bool }
 
 fn places_after(stretches: [Stretch]) -> List<Place> {
   var offset = 0
@@ -63,7 +63,7 @@ fn planned(places: [Place], end: Place, room: Int, effort: Int) -> (Int, Int)? {
 
 test "no other choice of cuts has fewer lifts, or as few and fewer sections" (
   stretches: List<Stretch>,
-  spare: Few,
+  spare: UpToThree,
   picks: List<u8>,
 ) {
   free = places_after((stretches + stretches + stretches).first_items(60))
@@ -97,7 +97,7 @@ test "just enough lifts are spent to keep a section's number short, if it only f
 type Pairs = Int where 30 <= it <= 52
 
 // The pairs, then a pass that only fits whole before section 100, and then more pairs.
-data LongJob { before: Pairs, has_lift_in_pass: Bool, after: Few, required: u8? }
+data LongJob { before: Pairs, has_lift_in_pass: Bool, after: UpToThree, required: u8? }
 
 fn LongJob.places(self) -> List<Place> {
   start = @before * 180

@@ -1,10 +1,9 @@
 import ./audit
-import ./helpers { at_fifty, finishing_pass, two_slots, zigzag }
-import ./model { Arc, Few, Habits, Mill, Move, Setting, Setup, Step, job_of }
+import ./helpers { at_fifty, finishing_pass, five_mm_in_whole_units, two_slots, zigzag }
+import ./model { Arc, OneToThree, Habits, Mill, Move, Setting, Setup, Step, job_of }
 
 fn settings_with(memory: Size, lifting: Lifting? = none) -> Settings {
-  clearance = Clearance { height: 5, units: :millimeters, whole_units: true }
-  Settings { memory, clearance, lifting }
+  Settings { memory, clearance: five_mm_in_whole_units, lifting }
 }
 
 fn texts(source: Str, memory: Size, lifting: Lifting? = none) -> List<Text> {
@@ -199,7 +198,7 @@ fn tight_settings(
   Settings { ..settings, memory: least_memory(job, find_starts(job, settings)) + spare / 4 }
 }
 
-type Lifts = never_lifted | any_tool | all_but(Few)
+type Lifts = never_lifted | any_tool | all_but(OneToThree)
 
 fn Lifts.lifting(self) -> Lifting? {
   match self {

@@ -1,11 +1,9 @@
-import ./clearance { Clearance }
-import ./helpers { at_fifty, finishing_pass, two_slots, zigzag }
+import ./helpers { at_fifty, finishing_pass, five_mm, two_slots, zigzag }
 import ./model { Habits, Mill, Setup, Step, job_of }
 import ./sections { TooLarge, cut }
 
 fn sheet_for(source: Str, memory: Size, spin_up: Number? = none, lifting: Lifting? = none) -> Text {
-  clearance = Clearance { height: 5, units: :millimeters }
-  settings = Settings { memory, clearance, spin_up, lifting }
+  settings = Settings { memory, clearance: five_mm, spin_up, lifting }
   job = Job.read(source)
   sheet("slots.nc", job, cut(job, settings), settings, [])
 }
@@ -111,9 +109,9 @@ test "with no lift, there's nothing to confirm about lifts" {
     == sheet_for(two_slots, 200).replace("Sections   2\n", "Sections   2\n  Lifts      0\n")
 }
 
-fn tightest_sections(job: Job, clearance: Clearance, lifting: Lifting?) -> List<Section> {
-  cut(job, Settings { memory: 0, clearance, lifting }) catch TooLarge(e) {
-    cut(job, Settings { memory: e.least_memory, clearance, lifting })
+fn tightest_sections(job: Job, lifting: Lifting?) -> List<Section> {
+  cut(job, Settings { memory: 0, clearance: five_mm, lifting }) catch TooLarge(e) {
+    cut(job, Settings { memory: e.least_memory, clearance: five_mm, lifting })
   }
 }
 
@@ -124,8 +122,7 @@ test "a model mill reaches each section's lowest Z, and never goes down past it"
 ) {
   source = job_of(setup, steps + steps)
   job = Job.read(source)
-  clearance = Clearance { height: 5, units: :millimeters }
-  for section in tightest_sections(job, clearance, each(none, at_fifty)) {
+  for section in tightest_sections(job, each(none, at_fifty)) {
     var mill = Mill { habits }
     mill.run(section.bytes.utf8_lossy())
     (_, some(rest)) = details(job, section, 0).cut_text("Lowest Z") else panic("it has that row")

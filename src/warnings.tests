@@ -1,7 +1,6 @@
 import ./block { WorkOffset }
+import ./helpers { five_mm, five_mm_in_whole_units }
 import ./model { Habits, Mill }
-
-const five_mm = Clearance { height: 5, units: :millimeters }
 
 // The lines follow a first one that leaves the tool at the clearance height.
 fn warnings_for(lines: Str) -> List<Warning> {
@@ -57,7 +56,7 @@ test "a feed's height is judged as a cut's is, but its direction takes Z5 for Z5
   expect warnings_for("X1. Z9. / G1 {each("Z6", "X1 Z6000")} / M30") == once(:no_point, 3)
 
   job = Job.read("G21 G90 G0 Z9\nG1 Z6 F9 M30")
-  expect find(job, Clearance { ..five_mm, whole_units: true }) == once(:feeds_while_clear, 2)
+  expect find(job, five_mm_in_whole_units) == once(:feeds_while_clear, 2)
 }
 
 // What may share a line with a move, or come just before it, and changes what's known of its start.
