@@ -4,7 +4,7 @@ import server/scenarios {
 }
 import ./helpers { finishing_pass, two_slots, zigzag }
 
-// Running the command
+// Helpers that run the command
 
 fn with_job(source: [u8], scene: fn()) {
   scenarios.run(main, autostart: false, files: [("job.nc", source)], scene)
@@ -34,7 +34,7 @@ fn failure(exit_code: u8, arguments: Str) -> Text {
 
 fn refusal(options: Str, clearance: Str = "5mm") -> Text { failure(1, command(options, clearance)) }
 
-// What it prints
+// Helpers for what it prints
 
 fn wrote(counts: Str, warned: [Text] = []) -> CommandResult {
   CommandResult {
@@ -55,7 +55,7 @@ const feed_warning =
 const offset_warning = "the job names a second work offset. The clearance height must clear"
   + " everything on the table under every work offset."
 
-// Jobs
+// Sample jobs
 
 const bracket: [u8] = embed "../examples/bracket.nc"
 const bare_start = "G21 G90\nG0 X0. Y0."
@@ -82,6 +82,8 @@ fn annotated_depths() -> Text {
     + "{pocket_and_rise(2)}{pocket_and_rise(3)}M30\n%\n"
 }
 
+// The command line
+
 test "writes numbered sections and a sheet" with scenarios {
   with_job(two_slots, () => {
     expect_only_warning("--memory 200 --spin-up 2.", "line 11: {feed_warning}")
@@ -98,6 +100,92 @@ test "a job with two tools is cut between them, and the sheet lists both" with s
     expect saved("section-002.nc")
       .contains("T1\nM6\nG0 G43 H1 Z15.\nS5000\nX-3. Y5.\nT2\nF400.\nG28 G91 Z0.\n")
     expect saved("sheet.txt").contains("Tools       T1, T2\n")
+  })
+}
+
+test "reads standard input" with scenarios {
+  with_job("", () => {
+    expect run_command("- -o out -m 999 -c 0.2in", input: two_slots).exit_code == 0
+    expect saved("section-001.nc") == two_slots.replace("G21", "(SECTION 1)\nG21")
+  })
+}
+
+test "a wrong command line or a missing job exits with 2" with scenarios {
+  wrong = each("-m 200", "-m 200 -c 5", "-m 0 -c 5mm", "-m 200 -c 5mm --spin-up -1")
+  with_job(two_slots, () => {
+    expect failure(2, "x -o out -m 200 -c 5mm") == "gcut: \"x\": no such file or folder\n"
+    expect run_command("job.nc -o out {wrong}").exit_code == 2
+  })
+}
+
+test "a wrong feed or list of tools, or a list with no --lift, exits with 2" with scenarios {
+  wrong = each(
+    "--lift 0",
+    "--lift -5",
+    "--lift fast",
+    "--lift 5 --no-lift 5,",
+    "--lift 5 --no-lift=",
+    "--no-lift 5",
+  )
+
+  with_job(two_slots, () => { expect convert("-m 200 {wrong}").exit_code == 2 })
+}
+
+test "a malformed list of lines, or a 0, exits with 2" with scenarios {
+  list = each(" 10,0", " 10,", " ten", "=")
+  with_job(three_depths(), () => {
+    expect failure(2, command("-m 1000 --cut-after{list}")).contains("--cut-after")
+  })
+}
+
+// Reading the job
+
+test "an unknown command blocks conversion, even on the last line" with scenarios {
+  with_job(two_slots.replace("M30", "M99"), () => {
+    expect refusal("-m 200") == "gcut: line 15: unknown command M99\n"
+  })
+}
+
+test "a plunge by a macro can't hide behind a semicolon" with scenarios {
+  with_job("G21 G90; up and away\nG0 X0. Y0.; (PASS 2)\nG0 Z5.;G1 Z#1\nM30\n", () => {
+    expect refusal("-m 500")
+      == "gcut: line 3: a digit follows a semicolon, where some controllers would run it as a"
+        + " command. Put comments in ( )\n"
+  })
+}
+
+test "M6 and T on one line are refused while another tool is waiting" with scenarios {
+  with_job("G21 G90\nT1\nT1 M6\nT2\n{each("M6 T3", "T3 M6")}\nG0 X0. Y0. Z5.\nM30\n", () => {
+    expect refusal("-m 500")
+      == "gcut: line 5: M6 shares its line with a T, but another tool is waiting, which some"
+        + " changers would load\n"
+  })
+}
+
+test "a job that was saved under DOS is read without its last Ctrl-Z bytes" with scenarios {
+  lines = "G21 G90\r\nG0 X0. Y0. Z5.\r\nM30\r\n%\r\n"
+  with_job("%\r\n{lines}{each("", "\u{1a}\u{1a}")}", () => {
+    expect convert("-m 999") == wrote("1 section")
+    expect saved("section-001.nc") == "%\r\n(SECTION 1)\r\n{lines}"
+    expect saved("sheet.txt").contains("WARNINGS\n  None\n")
+  })
+}
+
+test "a Ctrl-Z before the end of the file refuses the job" with scenarios {
+  with_job("G21 G90\r\nG0 X0. Y0. Z5.\r\n\u{1a}\r\nG1 Z-1. F100.\r\nM30\r\n\u{1a}", () => {
+    expect refusal("-m 999") == "gcut: line 3: unexpected byte 0x1a\n"
+  })
+}
+
+// Where a job is cut
+
+test "a job that can't fit is refused, and nothing is written" with scenarios {
+  whole_size = two_slots.size + "(SECTION 1)\n".size
+  with_job(two_slots, () => {
+    expect refusal("-m 200", clearance: "26mm")
+      == "gcut: lines 3 to 15 don't fit in a section of 200 bytes, and have no place to cut at or"
+        + " above 26mm. If the tool can come straight up, --lift allows a cut after line 8."
+        + " The job needs a memory of at least {whole_size} bytes.\n"
   })
 }
 
@@ -139,6 +227,8 @@ test "with --whole-units, Z5 meets 5mm and gets no warning" with scenarios {
   })
 }
 
+// Openings
+
 test "if the job sends Z home, so does an opening before it changes tools" with scenarios {
   with_job(two_pockets("G0 Z5.", start: "G21 G90\nG91 G28 Z0.\nT1 M6\nG90 G0 X0. Y0."), () => {
     expect convert("-m 150") == wrote("2 sections")
@@ -160,18 +250,7 @@ test "if the job has M6 with no T, an opening chooses its tool on the line befor
   })
 }
 
-test "M6 and T on one line are refused while another tool is waiting" with scenarios {
-  with_job("G21 G90\nT1\nT1 M6\nT2\n{each("M6 T3", "T3 M6")}\nG0 X0. Y0. Z5.\nM30\n", () => {
-    expect refusal("-m 500")
-      == "gcut: line 5: M6 shares its line with a T, but another tool is waiting, which some"
-        + " changers would load\n"
-  })
-}
-
-test "a second work offset gets a warning, on the sheet and on standard error" with scenarios {
-  source = two_pockets("G0 Z5.\nG55\nG0 X0. Y0. Z5.", start: "G21 G90 G54\nG0 X0. Y0.")
-  with_job(source, () => expect_only_warning("-m 150", "line 9: {offset_warning}"))
-}
+// Lifts
 
 test "with --lift, a pass that's too long is lifted out of" with scenarios {
   with_job(finishing_pass(), () => {
@@ -233,18 +312,14 @@ test "a job is still refused where no lift is allowed, or none would fit" with s
   with_job(source, () => { expect refusal("--lift 50. {options}").contains(reason) })
 }
 
-test "a wrong feed or list of tools, or a list with no --lift, exits with 2" with scenarios {
-  wrong = each(
-    "--lift 0",
-    "--lift -5",
-    "--lift fast",
-    "--lift 5 --no-lift 5,",
-    "--lift 5 --no-lift=",
-    "--no-lift 5",
-  )
-
-  with_job(two_slots, () => { expect convert("-m 200 {wrong}").exit_code == 2 })
+test "a tool in --no-lift isn't lifted if it was fitted by hand" with scenarios {
+  change = "T5\nM0 (FIT THE T-SLOT CUTTER)\nM3\n"
+  with_job("{tool_one}G0 X0. Y0. Z5.\n{change}{pocket()}{square.repeat(2)}M30\n", () => {
+    expect refusal("-m 180 --lift 50. --no-lift 5").contains("at least 220 bytes")
+  })
 }
+
+// Listed lines
 
 test "--cut-after ends a section in a job that would fit in one" with scenarios {
   with_job(three_depths(), () => {
@@ -301,12 +376,17 @@ test "a listed cut that can't be made refuses the job, and nothing is written" w
   with_job(source, () => { expect refusal(options).contains(reason) })
 }
 
-test "a malformed list of lines, or a 0, exits with 2" with scenarios {
-  list = each(" 10,0", " 10,", " ten", "=")
-  with_job(three_depths(), () => {
-    expect failure(2, command("-m 1000 --cut-after{list}")).contains("--cut-after")
+test "a line can't be listed between a change by hand and the next M6" with scenarios {
+  source = "{tool_one}G0 X0. Y0. Z5.\nT2\nM0\nM6\nM3\nG0 X0. Y0. Z5.\n"
+    + "T5\nM0\nM3\nG1 Z-1. F100.\nG0 Z5.\nG1 Z-2.\nG0 Z5.\nM30\n"
+  with_job(source, () => {
+    expect refusal("-m 999 --cut-after 9,14")
+      == "gcut: line 14 can't end a section: Z is high enough, but the tool may have been changed"
+        + " by hand\n"
   })
 }
+
+// Warnings
 
 test "holes that end above the clearance height get a warning" with scenarios {
   holes = List.filled_by(6, i => "X{i + 1}0. Y10.\nG1 Z8. F100.\nG0 Z30.\n").join("")
@@ -326,21 +406,9 @@ test "so does a pass over a ridge" with scenarios {
   with_job(source, () => expect_only_warning("-m 170", "line 6 and 7 more: {feed_warning}"))
 }
 
-test "a tool in --no-lift isn't lifted if it was fitted by hand" with scenarios {
-  change = "T5\nM0 (FIT THE T-SLOT CUTTER)\nM3\n"
-  with_job("{tool_one}G0 X0. Y0. Z5.\n{change}{pocket()}{square.repeat(2)}M30\n", () => {
-    expect refusal("-m 180 --lift 50. --no-lift 5").contains("at least 220 bytes")
-  })
-}
-
-test "a line can't be listed between a change by hand and the next M6" with scenarios {
-  source = "{tool_one}G0 X0. Y0. Z5.\nT2\nM0\nM6\nM3\nG0 X0. Y0. Z5.\n"
-    + "T5\nM0\nM3\nG1 Z-1. F100.\nG0 Z5.\nG1 Z-2.\nG0 Z5.\nM30\n"
-  with_job(source, () => {
-    expect refusal("-m 999 --cut-after 9,14")
-      == "gcut: line 14 can't end a section: Z is high enough, but the tool may have been changed"
-        + " by hand\n"
-  })
+test "a second work offset gets a warning, on the sheet and on standard error" with scenarios {
+  source = two_pockets("G0 Z5.\nG55\nG0 X0. Y0. Z5.", start: "G21 G90 G54\nG0 X0. Y0.")
+  with_job(source, () => expect_only_warning("-m 150", "line 9: {offset_warning}"))
 }
 
 test "G55 after moves in the controller's own offset is a second one" with scenarios {
@@ -349,51 +417,7 @@ test "G55 after moves in the controller's own offset is a second one" with scena
   with_job(source, () => expect_only_warning("-m 999 --cut-after 6", "line 9: {offset_warning}"))
 }
 
-test "a job that was saved under DOS is read without its last Ctrl-Z bytes" with scenarios {
-  lines = "G21 G90\r\nG0 X0. Y0. Z5.\r\nM30\r\n%\r\n"
-  with_job("%\r\n{lines}{each("", "\u{1a}\u{1a}")}", () => {
-    expect convert("-m 999") == wrote("1 section")
-    expect saved("section-001.nc") == "%\r\n(SECTION 1)\r\n{lines}"
-    expect saved("sheet.txt").contains("WARNINGS\n  None\n")
-  })
-}
-
-test "a Ctrl-Z before the end of the file refuses the job" with scenarios {
-  with_job("G21 G90\r\nG0 X0. Y0. Z5.\r\n\u{1a}\r\nG1 Z-1. F100.\r\nM30\r\n\u{1a}", () => {
-    expect refusal("-m 999") == "gcut: line 3: unexpected byte 0x1a\n"
-  })
-}
-
-test "reads standard input" with scenarios {
-  with_job("", () => {
-    expect run_command("- -o out -m 999 -c 0.2in", input: two_slots).exit_code == 0
-    expect saved("section-001.nc") == two_slots.replace("G21", "(SECTION 1)\nG21")
-  })
-}
-
-test "an unknown command blocks conversion, even on the last line" with scenarios {
-  with_job(two_slots.replace("M30", "M99"), () => {
-    expect refusal("-m 200") == "gcut: line 15: unknown command M99\n"
-  })
-}
-
-test "a plunge by a macro can't hide behind a semicolon" with scenarios {
-  with_job("G21 G90; up and away\nG0 X0. Y0.; (PASS 2)\nG0 Z5.;G1 Z#1\nM30\n", () => {
-    expect refusal("-m 500")
-      == "gcut: line 3: a digit follows a semicolon, where some controllers would run it as a"
-        + " command. Put comments in ( )\n"
-  })
-}
-
-test "a job that can't fit is refused, and nothing is written" with scenarios {
-  whole_size = two_slots.size + "(SECTION 1)\n".size
-  with_job(two_slots, () => {
-    expect refusal("-m 200", clearance: "26mm")
-      == "gcut: lines 3 to 15 don't fit in a section of 200 bytes, and have no place to cut at or"
-        + " above 26mm. If the tool can come straight up, --lift allows a cut after line 8."
-        + " The job needs a memory of at least {whole_size} bytes.\n"
-  })
-}
+// Saving
 
 test "the sections of two runs are never mixed" with scenarios {
   with_job(two_slots, () => {
@@ -410,14 +434,6 @@ test "the job can't be overwritten" with scenarios {
     expect failure(3, "job.nc -o job.nc -m 999 -c 5mm")
       == "gcut: can't save job.nc: it already exists\n"
     expect read_file("job.nc") == two_slots
-  })
-}
-
-test "a wrong command line or a missing job exits with 2" with scenarios {
-  wrong = each("-m 200", "-m 200 -c 5", "-m 0 -c 5mm", "-m 200 -c 5mm --spin-up -1")
-  with_job(two_slots, () => {
-    expect failure(2, "x -o out -m 200 -c 5mm") == "gcut: \"x\": no such file or folder\n"
-    expect run_command("job.nc -o out {wrong}").exit_code == 2
   })
 }
 
