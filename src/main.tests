@@ -49,6 +49,11 @@ fn expect_only_warning(options: Str, warning: Str) {
   expect saved("sheet.txt").contains("WARNINGS\n  [ ] {warning}\n\n")
 }
 
+const folder_in_use = CommandResult {
+  exit_code: 3,
+  stderr: "gcut: can't save out: it already exists\n",
+}
+
 const feed_warning =
   "a feed ends at or above the clearance height. If it cuts metal, that height is too low."
 
@@ -110,6 +115,15 @@ test "reads standard input" with scenarios {
   })
 }
 
+test "of two clearances the last counts, even in other units than the job's" with scenarios {
+  source = two_pockets("G0 Z5.08\nZ5.079")
+  with_job("", () => {
+    expect run_command("- -o out -m 125 -c 50mm -c 0.2in", input: source) == wrote("2 sections")
+    expect job_line_rows() == ["1 to 8", "9 to 15"]
+    expect saved("sheet.txt").contains("  Clearance  0.2in\n")
+  })
+}
+
 test "a wrong command line or a missing job exits with 2" with scenarios {
   wrong = each("-m 200", "-m 200 -c 5", "-m 0 -c 5mm", "-m 200 -c 5mm --spin-up -1")
   with_job(two_slots, () => {
@@ -143,6 +157,12 @@ test "a malformed list of lines, or a 0, exits with 2" with scenarios {
 test "an unknown command blocks conversion, even on the last line" with scenarios {
   with_job(two_slots.replace("M30", "M99"), () => {
     expect refusal("-m 200") == "gcut: line 15: unknown command M99\n"
+  })
+}
+
+test "a fault in the job is reported before a listed line or a lack of memory" with scenarios {
+  with_job("G21 G90\nG0 X0. Y0. Z5.\nG81 Z-5. R2. F100.\nM30\n", () => {
+    expect refusal("-m 1 --cut-after 1") == "gcut: line 3: unknown command G81\n"
   })
 }
 
@@ -186,6 +206,18 @@ test "a job that can't fit is refused, and nothing is written" with scenarios {
       == "gcut: lines 3 to 15 don't fit in a section of 200 bytes, and have no place to cut at or"
         + " above 26mm. If the tool can come straight up, --lift allows a cut after line 8."
         + " The job needs a memory of at least {whole_size} bytes.\n"
+  })
+}
+
+test "a refusal gives every hint that applies, in order" with scenarios {
+  with_job("G21 G90\nS900 M3\nG0 Z5.\nX0. Y0. Z7\nG1 Z-1. F100.\nX10.\nG91 X5\nM30\n", () => {
+    expect refusal("-m 60")
+      == "gcut: lines 1 to 8 don't fit in a section of 60 bytes, and have no place to cut at or"
+        + " above 5mm. Z is high enough after line 3, but X or Y isn't known."
+        + " Line 7 loses the position, as it adds numbers with and without a point."
+        + " If the controller reads Z5 as Z5.0, --whole-units allows a cut after line 4."
+        + " If the tool can come straight up, --lift allows a cut after line 5."
+        + " The job needs a memory of at least 76 bytes.\n"
   })
 }
 
@@ -363,6 +395,26 @@ test "with --lift, a listed line that leaves the tool down ends with a lift" wit
   })
 }
 
+test "a listed line that's refused for want of --lift is accepted with it" with scenarios {
+  with_job("{tool_one}G0 X0. Y0. Z5.\n{pocket_and_rise(1)}M30\n", () => {
+    expect refusal("-m 999 --cut-after 7")
+      == "gcut: line 7 can't end a section: Z-1. is below the clearance height of 5mm."
+        + " If the tool can come straight up, --lift allows a cut there.\n"
+
+    expect convert("-m 999 --cut-after 7 --lift 50.") == wrote("2 sections, with 1 lift")
+    expect saved("section-001.nc").ends_with("\nX20. Y10.\nG90 G0 Z5.\nM5\nM9\nM30\n")
+    expect saved("section-002.nc").contains("\nG1 Z-1. F50.\n")
+  })
+}
+
+test "a still spindle is given as the reason for no lift, before a change by hand" with scenarios {
+  with_job("G21 G90\nT1 M6\nT5\nM0\nG0 X0. Y0. Z5.\nG1 Z-1. F100.\nG0 Z5.\nM30\n", () => {
+    expect refusal("-m 999 --cut-after 6 --lift 50.")
+      == "gcut: line 6 can't end a section: Z-1. is below the clearance height of 5mm, and there's"
+        + " no lift, since the spindle isn't running\n"
+  })
+}
+
 test "a listed cut that can't be made refuses the job, and nothing is written" with scenarios {
   (source, options, reason) = each(
     ("{raised_start}{pocket_and_rise(1)}M30\n", "-m 115 --cut-after 10", "at least 121 bytes"),
@@ -417,15 +469,43 @@ test "G55 after moves in the controller's own offset is a second one" with scena
   with_job(source, () => expect_only_warning("-m 999 --cut-after 6", "line 9: {offset_warning}"))
 }
 
+test "warnings come in the order of their lines, and a third offset isn't counted" with scenarios {
+  source = "G21 G90 G54\nG0 X0. Y0. Z5.\nG55 X0. Y0. Z5.\nG91 X0.0004\nG90 G56 X0. Y0. Z5.\n"
+    + "G1 X1 F100.\n"
+  expected: List<Text> = [
+    "line 3: {offset_warning}",
+    "line 4: {warnings.Concern.fine_step.message}.",
+    "line 6: {feed_warning}",
+    "line 6: {warnings.Concern.no_point.message}.",
+    "line 6: the job stops without M2 or M30. Check that the file is complete.",
+  ]
+
+  with_job(source, () => {
+    expect convert("-m 999") == wrote("1 section", expected)
+    expect saved("section-001.nc") == "(SECTION 1)\n{source}M5\nM9\nM30\n"
+    expect saved("sheet.txt").contains("WARNINGS\n  [ ] {expected.join("\n  [ ] ")}\n\n")
+  })
+}
+
 // Saving
 
 test "the sections of two runs are never mixed" with scenarios {
   with_job(two_slots, () => {
     expect convert("-m 200").exit_code == 0
     first = saved("section-001.nc")
-    expect convert("-m 999")
-      == CommandResult { exit_code: 3, stderr: "gcut: can't save out: it already exists\n" }
+    expect convert("-m 999") == folder_in_use
     expect saved("section-001.nc") == first
+  })
+}
+
+test "a second run leaves every file of the first as it was" with scenarios {
+  source = two_pockets("G0 Z5.08\nZ5.079")
+  names = ["section-001.nc", "section-002.nc", "sheet.txt"]
+  with_job("", () => {
+    expect run_command("- -o out -m 125 -c 0.2in", input: source) == wrote("2 sections")
+    before = names.map(name => saved(name))
+    expect run_command("- -o out -m 999 -c 5mm", input: source) == folder_in_use
+    expect names.map(name => saved(name)) == before
   })
 }
 
