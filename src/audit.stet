@@ -79,7 +79,7 @@ fn closes_safely(replay: Job, start: Size, settings: Settings) -> Bool {
   has_lift = closing.first() is some(line)
     and settings.lifting is some(lifting)
     and not lifting.forbids(before.tool)
-    and settings.clearance.is_above(before)
+    and settings.clearance.level_of(before) == :lowered
     and is_rapid_to_clear(line, settings.clearance)
     and is_vertical(line)
     and line.after.is_spindle_running()

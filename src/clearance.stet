@@ -67,28 +67,32 @@ fn in_common_units(length: Amount, units: Units) -> i128 {
   i128(length.units) * if units == :inches { 254 } else { 10 }
 }
 
+// Where the tool is, compared with the clearance height.
+pub type Level =
+  | raised    // at or above it
+  | lowered   // below it
+  | in_doubt  // on either side, depending on how the controller reads a Z with no point
+  | unknown
+
+pub fn Clearance.level_of(self, state: Machine) -> Level {
+  claim (result == :raised) == is_raised(state, self)
+  claim (result == :lowered) == is_lowered(state, self)
+
+  z = state.position.z else return :unknown
+  units = state.units else return :unknown
+  height = in_common_units(z.value, units)
+  needed = in_common_units(@height, @units)
+  is_clear = height >= needed
+  is_clear_as_steps = height >= needed * units.steps
+  may_be_steps = not z.has_point and not @whole_units
+  if may_be_steps and is_clear != is_clear_as_steps { return :in_doubt }
+  if is_clear { :raised } else { :lowered }
+}
+
 pub fn Clearance.is_met_by(self, state: Machine) -> Bool {
   claim result == is_raised(state, self)
 
-  z = state.position.z else return false
-  units = state.units else return false
-  height = in_common_units(z.value, units)
-  needed = in_common_units(@height, @units)
-  may_be_steps = not z.has_point and not @whole_units
-
-  // Steps are the lower reading above zero, but whole units are the lower one below it.
-  height >= needed and (not may_be_steps or height >= needed * units.steps)
-}
-
-pub fn Clearance.is_above(self, state: Machine) -> Bool {
-  claim result == is_lowered(state, self)
-
-  z = state.position.z else return false
-  units = state.units else return false
-  height = in_common_units(z.value, units)
-  needed = in_common_units(@height, @units)
-  may_be_steps = not z.has_point and not @whole_units
-  height < needed and (not may_be_steps or height < needed * units.steps)
+  @level_of(state) == :raised
 }
 
 // The Z to write for the clearance height. Returns none if it has too many digits in these units.

@@ -61,7 +61,10 @@ pub fn Lifting.lift_from(self, state: Machine, clearance: Clearance, uses_length
     state.units is some(units) and clearance.height_in(units) is none
   }
 
-  if not clearance.is_above(state) or obstacle(state, uses_lengths) is not none { return none }
+  if clearance.level_of(state) != :lowered or obstacle(state, uses_lengths) is not none {
+    return none
+  }
+
   if @hindrance(state) is not none { return none }
   Lift { height: try clearance.height_in(try state.units), feed: @feed }
 }

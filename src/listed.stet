@@ -62,7 +62,7 @@ fn why_not(state: Machine, clearance: Clearance, lifting: Lifting?, uses_lengths
     return "Z is high enough, but {in_the_way.message}"
   }
 
-  if not clearance.is_above(state) {
+  if clearance.level_of(state) == :in_doubt {
     doubt = "Z{z} has no point, and may be below the clearance height of {clearance}"
     with_flag = Clearance { ..clearance, whole_units: true }
     if not with_flag.allows_cut(state, uses_lengths) { return doubt }

@@ -88,7 +88,7 @@ pub fn rises_clear(state: Machine, lift: Lift, clearance: Clearance) -> Bool {
 
   raised = state.after(way_up(lift))
   position = Axes { ..state.position, z: lift.height }
-  clearance.is_above(state)
+  clearance.level_of(state) == :lowered
     and clearance.is_met_by(raised)
     and raised == Machine { ..state, distance: :absolute, motion: :rapid, position }
 }
