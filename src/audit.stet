@@ -4,7 +4,8 @@ import ./block { Axes }
 import ./clearance { Clearance }
 import ./job { Job, Line }
 import ./machine { Machine }
-import ./sections { Section, Settings }
+import ./sections { Section }
+import ./settings { Settings }
 
 pub fn passes(job: Job, sections: [Section], settings: Settings) -> Bool {
   homes_z = job.sends_z_home()
@@ -79,7 +80,7 @@ fn closes_safely(replay: Job, start: Size, settings: Settings) -> Bool {
   has_lift = closing.first() is some(line)
     and settings.lifting is some(lifting)
     and not lifting.forbids(before.tool)
-    and settings.clearance.level_of(before) == :lowered
+    and settings.clearance.level_of(before) is :lowered(_)
     and is_rapid_to_clear(line, settings.clearance)
     and is_vertical(line)
     and line.after.is_spindle_running()

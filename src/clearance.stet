@@ -1,4 +1,4 @@
-// Decides where a job may be cut.
+// The clearance height, and whether the tool is above or below it.
 import ./block { Units }
 import ./machine { Machine }
 import ./number { Amount, Exact, Number }
@@ -69,14 +69,14 @@ fn in_common_units(length: Amount, units: Units) -> i128 {
 
 // Where the tool is, compared with the clearance height.
 pub type Level =
-  | raised    // at or above it
-  | lowered   // below it
-  | in_doubt  // on either side, depending on how the controller reads a Z with no point
+  | raised               // at or above it
+  | lowered(z: Number)   // below it
+  | in_doubt(z: Number)  // on either side, depending on how a Z with no point is read
   | unknown
 
 pub fn Clearance.level_of(self, state: Machine) -> Level {
   claim (result == :raised) == is_raised(state, self)
-  claim (result == :lowered) == is_lowered(state, self)
+  claim (result is :lowered(_)) == is_lowered(state, self)
 
   z = state.position.z else return :unknown
   units = state.units else return :unknown
@@ -85,8 +85,8 @@ pub fn Clearance.level_of(self, state: Machine) -> Level {
   is_clear = height >= needed
   is_clear_as_steps = height >= needed * units.steps
   may_be_steps = not z.has_point and not @whole_units
-  if may_be_steps and is_clear != is_clear_as_steps { return :in_doubt }
-  if is_clear { :raised } else { :lowered }
+  if may_be_steps and is_clear != is_clear_as_steps { return :in_doubt(z) }
+  if is_clear { :raised } else { :lowered(z) }
 }
 
 pub fn Clearance.is_met_by(self, state: Machine) -> Bool {
@@ -106,46 +106,4 @@ pub fn Clearance.height_in(self, units: Units) -> Number? {
   // Division rounds toward zero, which is already upward for a height below it.
   steps = needed / common_step + if needed % common_step > 0 { 1 } else { 0 }
   Number { value: try Amount.of(Exact.units(try Int.of(steps * step.units))), has_point: true }
-}
-
-// Why a job can't be cut at a place, even though Z is high enough there.
-pub table Obstacle | message: Str {
-  unknown_xy       | "X or Y isn't known"
-  spin_in_doubt    | "the spindle hasn't had M3, M4 or M5 since a pause or a tool change"
-  length_in_doubt  | "G43 hasn't been stated since a tool change or G28"
-  no_length        | "G43 isn't in effect, so Z isn't the height of the tool's tip"
-  arc_mode         | "G2 or G3 is in effect, and can't be restated without a move"
-  tool_in_doubt    | "the tool may have been changed by hand"
-  ended            | "the program has ended"
-}
-
-// What a cut needs besides its height, as NOTES.md lists it.
-pub spec fn can_resume(state: Machine, uses_lengths: Bool) -> Bool {
-  state.position.x is not none
-    and state.position.y is not none
-    and state.motion is not some(:clockwise | :anticlockwise)
-    and not state.is_spin_in_doubt
-    and not state.is_length_in_doubt
-    and not state.is_tool_in_doubt
-    and (state.tool_length is some(:offset(1..)) or not uses_lengths)
-    and not state.has_ended
-}
-
-// `uses_lengths` is whether the job has a G43 anywhere. If so, its Z is only the height of the
-// tool's tip while one is in effect.
-pub fn obstacle(state: Machine, uses_lengths: Bool) -> Obstacle? {
-  claim (result is none) == can_resume(state, uses_lengths)
-
-  if state.has_ended { return :ended }
-  if state.position.x is none or state.position.y is none { return :unknown_xy }
-  if state.is_spin_in_doubt { return :spin_in_doubt }
-  if state.is_length_in_doubt { return :length_in_doubt }
-  if uses_lengths and not state.has_tool_length() { return :no_length }
-  if state.motion is some(motion) and motion.is_arc { return :arc_mode }
-  if state.is_tool_in_doubt { return :tool_in_doubt }
-  none
-}
-
-pub fn Clearance.allows_cut(self, state: Machine, uses_lengths: Bool) -> Bool {
-  @is_met_by(state) and obstacle(state, uses_lengths) is none
 }

@@ -1,12 +1,29 @@
-import ./helpers { machine_after }
+import ./helpers { five_mm_in_whole_units, machine_after }
+import ./rules { Obstacle, Rules }
 
 fn allows_cut(height: Str, lines: Str, whole_units: Bool = false) -> Bool {
-  clearance = Clearance.read(height) else panic("the test's height is valid")
-  Clearance { ..clearance, whole_units }.allows_cut(machine_after(lines), uses_lengths: false)
+  given = Clearance.read(height) else panic("the test's height is valid")
+  rules = Rules {
+    clearance: Clearance { ..given, whole_units },
+    lifting: none,
+    uses_lengths: false,
+  }
+
+  rules.verdict(machine_after(lines)) is :allowed(none)
 }
 
 fn obstacle_after(lines: Str) -> Obstacle? {
-  obstacle(machine_after(lines), uses_lengths: lines.contains("G43"))
+  rules = Rules {
+    clearance: five_mm_in_whole_units,
+    lifting: none,
+    uses_lengths: lines.contains("G43"),
+  }
+
+  match rules.verdict(machine_after(lines)) {
+    :allowed(_) => none
+    :refused(:blocked(obstacle)) => obstacle
+    :refused(_) => panic("the test's Z is high enough")
+  }
 }
 
 test "a clearance height needs its units" {

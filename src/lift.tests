@@ -1,4 +1,6 @@
+import ./clearance { Clearance }
 import ./helpers { at_fifty, machine_after }
+import ./rules { Rules }
 
 const in_a_cut = "G21 G90 G1 X0. Y0. Z-1. F100. M3"
 
@@ -9,12 +11,13 @@ fn lift_height(
   whole_units: Bool = false,
 ) -> Text? {
   given = Clearance.read(height) else panic("the test's height is valid")
-  clearance = Clearance { ..given, whole_units }
-  Lifting { ..at_fifty, no_lift }.lift_from(
-    machine_after(lines),
-    clearance,
+  rules = Rules {
+    clearance: Clearance { ..given, whole_units },
+    lifting: Lifting { ..at_fifty, no_lift },
     uses_lengths: lines.contains("G43"),
-  ).map(lift => "{lift.height}")
+  }
+
+  if rules.verdict(machine_after(lines)) is :allowed(some(lift)) { "{lift.height}" } else { none }
 }
 
 test "a lift may start a hair below the clearance height, but not at it" {

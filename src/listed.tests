@@ -1,4 +1,6 @@
+import ./clearance { Clearance }
 import ./helpers { at_fifty, five_mm, two_slots }
+import ./lift { Lifting }
 
 fn refusal(
   source: Str,
@@ -6,7 +8,9 @@ fn refusal(
   lifting: Lifting? = none,
   clearance: Clearance = five_mm,
 ) -> Text {
-  check(Job.read(source), Set.of(numbers), clearance, lifting) catch CannotEnd(e) { return "{e}" }
+  job = Job.read(source)
+  rules = Rules { clearance, lifting, uses_lengths: job.uses_tool_lengths() }
+  check(job, Set.of(numbers), rules) catch CannotEnd(e) { return "{e}" }
   "accepted"
 }
 

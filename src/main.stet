@@ -9,7 +9,8 @@ import ./job { Job }
 import ./lift { Lifting, ToolList }
 import ./listed { LineList }
 import ./number { Positive }
-import ./sections { Section, Settings }
+import ./sections { Section }
+import ./settings { Settings }
 import ./sheet { sheet }
 import ./warnings
 

@@ -1,11 +1,12 @@
 // The lines that bring a freshly reset machine to the state that a section inherits, and the one
 // that lifts the tool out of that state at the end of the section before.
 import ./block { Axes, Block, Motion }
-import ./clearance { Clearance, can_resume, is_lowered, is_rounded_up }
+import ./clearance { Clearance, is_lowered, is_rounded_up }
 import ./job { Job }
 import ./lift { Lift }
 import ./machine { Machine }
 import ./number { Number }
+import ./rules { can_resume }
 
 // What all of a job's openings have in common.
 pub data Style {
@@ -88,7 +89,7 @@ pub fn rises_clear(state: Machine, lift: Lift, clearance: Clearance) -> Bool {
 
   raised = state.after(way_up(lift))
   position = Axes { ..state.position, z: lift.height }
-  clearance.level_of(state) == :lowered
+  clearance.level_of(state) is :lowered(_)
     and clearance.is_met_by(raised)
     and raised == Machine { ..state, distance: :absolute, motion: :rapid, position }
 }

@@ -1,27 +1,15 @@
 // Cuts a job into sections that fit the controller's memory, after each line that the user lists,
 // and otherwise with the fewest lifts and then the fewest sections.
-import ./clearance { Clearance, Obstacle, can_resume, is_raised, is_rounded_up, obstacle }
+import ./clearance { Clearance, is_raised, is_rounded_up }
 import ./job { Job }
-import ./lift { Lift, Lifting, at_any_feed, may_lift }
+import ./lift { Lift }
 import ./listed
-import ./machine { Machine }
-import ./number { Number }
 import ./opening {
   Style, changes_tool_safely, opening_text, restores_state, rises_clear, way_up_text,
 }
 import ./plan { Place }
-
-pub data Settings {
-  memory: Size,
-  clearance: Clearance,
-  spin_up: Number? = none,
-  lifting: Lifting? = none,
-  cut_after: Set<Int> = Set(),  // the lines of the file that have to end a section
-}
-
-pub fn Settings.lift_from(self, state: Machine, uses_lengths: Bool) -> Lift? {
-  (try @lifting).lift_from(state, @clearance, uses_lengths)
-}
+import ./rules { Obstacle, Remedy, Rules, can_resume, may_lift }
+import ./settings { Settings }
 
 // Holds the job's lines from the place `from` up to the place `to`. `bytes` is the whole file.
 // `way_up` is the line that lifts the tool after them, or is empty.
@@ -89,7 +77,13 @@ spec fn may_cut_at(job: Job, place: Size, clearance: Clearance) -> Bool {
 
 spec fn lift_at(job: Job, place: Size, settings: Settings) -> Lift? {
   line = job.lines.get(place - 1) else return none
-  settings.lift_from(line.after, has_lengths(job))
+  rules = Rules {
+    clearance: settings.clearance,
+    lifting: settings.lifting,
+    uses_lengths: has_lengths(job),
+  }
+
+  if rules.verdict(line.after) is :allowed(lift) { lift } else { none }
 }
 
 // The user allows a lift here, and this one has their feed and their clearance height.
@@ -191,7 +185,8 @@ pub fn cut(job: Job, settings: Settings) -> List<Section> {
     }
   }
 
-  listed.check(job, settings.cut_after, settings.clearance, settings.lifting)
+  rules = Rules.of(job, settings)
+  listed.check(job, settings.cut_after, rules)
   var starts = find_starts(job, settings)
   if settings.lifting is not none { starts = with_fewest_lifts(job, starts, settings.memory) }
   pack(job, starts, settings.memory) catch stuck {
@@ -200,10 +195,9 @@ pub fn cut(job: Job, settings: Settings) -> List<Section> {
       last_line: job.lines[stuck.to - 1].number,
       settings,
       least_memory: least_memory(job, starts),
-      near_miss: near_miss(job, stuck, settings.clearance),
+      near_miss: near_miss(job, stuck, rules),
       mixed_line: mixed_line(job, stuck),
-      whole_units_line: whole_units_line(job, stuck, settings.clearance),
-      lift_line: lift_line(job, stuck, settings),
+      suggestions: suggestions(job, stuck, rules),
     }
   }
 }
@@ -236,26 +230,18 @@ fn find_starts(job: Job, settings: Settings) -> List<Start> {
     line is some(before) and result[i].is_listed == settings.cut_after.has(before.number)
   }
 
-  uses_lengths = job.uses_tool_lengths()
+  rules = Rules.of(job, settings)
   style = Style.of(job, settings.spin_up)
   var starts: List<Start> = [Start { place: 0, opening: "" }]
   for place in 1..job.lines.size {
     state = job.machine_at(place)
-    is_listed = settings.cut_after.has(job.lines[place - 1].number)
-    if settings.clearance.allows_cut(state, uses_lengths) {
-      starts.push(Start {
-        place,
-        opening: opening_text(state, style, none, job.newline),
-        is_listed,
-      })
-    } else if settings.lift_from(state, uses_lengths) is some(lift) {
-      starts.push(Start {
-        place,
-        opening: opening_text(state, style, lift, job.newline),
-        way_up: way_up_text(lift, job.newline),
-        is_listed,
-      })
-    }
+    :allowed(lift) = rules.verdict(state) else continue
+    starts.push(Start {
+      place,
+      opening: opening_text(state, style, lift, job.newline),
+      way_up: if lift is some(up) { way_up_text(up, job.newline) } else { "" },
+      is_listed: settings.cut_after.has(job.lines[place - 1].number),
+    })
   }
 
   starts
@@ -408,12 +394,14 @@ pub data TooLarge {
   least_memory: Size,
   near_miss: NearMiss?,
   mixed_line: Int?,
-  whole_units_line: Int?,
-  lift_line: Int?,
+  suggestions: List<Suggestion>,
 }
 
 // A line after which Z is high enough, but something else prevents a cut.
 pub data NearMiss { line: Int, obstacle: Obstacle }
+
+// A line after which another option would allow a cut.
+pub data Suggestion { line: Int, remedy: Remedy }
 
 pub TooLarge is Shown {
   fn text(self) -> Text {
@@ -428,12 +416,8 @@ pub TooLarge is Shown {
       message += " Line {line} loses the position, as it adds numbers with and without a point."
     }
 
-    if @whole_units_line is some(line) {
-      message += " If the controller reads Z5 as Z5.0, --whole-units allows a cut after line {line}."
-    }
-
-    if @lift_line is some(line) {
-      message += " If the tool can come straight up, --lift allows a cut after line {line}."
+    for suggestion in @suggestions {
+      message += " {suggestion.remedy.advice("after line {suggestion.line}")}"
     }
 
     "{message} The job needs a memory of at least {@least_memory} bytes."
@@ -456,10 +440,9 @@ fn fits(job: Job, starts: [Start], memory: Size) -> Bool {
   true
 }
 
-fn near_miss(job: Job, stuck: Stuck, clearance: Clearance) -> NearMiss? {
-  uses_lengths = job.uses_tool_lengths()
+fn near_miss(job: Job, stuck: Stuck, rules: Rules) -> NearMiss? {
   for line in job.lines[stuck.from..stuck.to - 1] {
-    if clearance.is_met_by(line.after) and obstacle(line.after, uses_lengths) is some(found) {
+    if rules.verdict(line.after) is :refused(:blocked(found)) {
       return NearMiss { line: line.number, obstacle: found }
     }
   }
@@ -481,20 +464,11 @@ fn mixed_line(job: Job, stuck: Stuck) -> Int? {
   none
 }
 
-// The first of the lines after which --whole-units would allow a cut.
-fn whole_units_line(job: Job, stuck: Stuck, clearance: Clearance) -> Int? {
-  uses_lengths = job.uses_tool_lengths()
-  with_flag = Clearance { ..clearance, whole_units: true }
+// For each option, the first of the lines after which it would allow a cut.
+fn suggestions(job: Job, stuck: Stuck, rules: Rules) -> List<Suggestion> {
   lines = job.lines[stuck.from..stuck.to - 1]
-  lines.first_where(line => with_flag.allows_cut(line.after, uses_lengths))?.number
-}
-
-// The first of the lines after which --lift would allow a lift, if it wasn't given.
-fn lift_line(job: Job, stuck: Stuck, settings: Settings) -> Int? {
-  if settings.lifting is not none { return none }
-  uses_lengths = job.uses_tool_lengths()
-  lines = job.lines[stuck.from..stuck.to - 1]
-  lines.first_where(
-    line => at_any_feed.lift_from(line.after, settings.clearance, uses_lengths) is not none
-  )?.number
+  Remedy.all.filter_map(remedy => {
+    helped = try lines.first_where(line => rules.is_helped_by(remedy, line.after))
+    Suggestion { line: helped.number, remedy }
+  })
 }

@@ -1,6 +1,8 @@
 import ./audit
 import ./helpers { at_fifty, finishing_pass, five_mm_in_whole_units, two_slots, zigzag }
+import ./lift { Lifting }
 import ./model { Arc, OneToThree, Habits, Mill, Move, Setting, Setup, Step, job_of }
+import ./number { Number }
 
 fn settings_with(memory: Size, lifting: Lifting? = none) -> Settings {
   Settings { memory, clearance: five_mm_in_whole_units, lifting }

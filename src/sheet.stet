@@ -4,7 +4,8 @@ import ./block { Axes }
 import ./job { Job, Line }
 import ./lift { Lifting }
 import ./number { Number }
-import ./sections { Section, Settings, file_name, lift_count }
+import ./sections { Section, file_name, lift_count }
+import ./settings { Settings }
 import ./warnings { Warning }
 
 pub fn sheet(
