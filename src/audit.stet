@@ -3,8 +3,8 @@
 import ./block { Axes }
 import ./clearance { Clearance }
 import ./job { Job, Line }
+import ./layout { Section }
 import ./machine { Machine }
-import ./sections { Section }
 import ./settings { Settings }
 
 pub fn passes(job: Job, sections: [Section], settings: Settings) -> Bool {

@@ -6,10 +6,11 @@ import system
 import ./audit
 import ./clearance { Clearance }
 import ./job { Job }
+import ./layout { Section, file_name, lift_count }
 import ./lift { Lifting, ToolList }
 import ./listed { LineList }
 import ./number { Positive }
-import ./sections { Section }
+import ./sections
 import ./settings { Settings }
 import ./sheet { sheet }
 import ./warnings
@@ -56,8 +57,7 @@ spec fn are_files_of(files: [OutputFile], parts: [Section]) -> Bool {
   files.size == parts.size + 1
     and files[parts.size].name == sheet_name
     and every index, part in parts {
-      files[index].bytes == part.bytes
-        and files[index].name == sections.file_name(index, parts.size)
+      files[index].bytes == part.bytes and files[index].name == file_name(index, parts.size)
     }
 }
 
@@ -101,7 +101,7 @@ fn output_files(parts: [Section], take review: Text) -> List<OutputFile> {
 
   var files = List<OutputFile>()
   for index, part in parts {
-    files.push(OutputFile { name: sections.file_name(index, parts.size), bytes: part.bytes })
+    files.push(OutputFile { name: file_name(index, parts.size), bytes: part.bytes })
   }
 
   files.push(OutputFile { name: sheet_name, bytes: review.into_bytes() })
@@ -157,7 +157,7 @@ fn run(options: Options) {
 
 fn totals(parts: [Section]) -> Text {
   count = parts.size.with_noun("section", "sections")
-  lifts = sections.lift_count(parts)
+  lifts = lift_count(parts)
   if lifts == 0 { count } else { "{count}, with {lifts.with_noun("lift", "lifts")}" }
 }
 

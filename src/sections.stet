@@ -2,6 +2,7 @@
 // and otherwise with the fewest lifts and then the fewest sections.
 import ./clearance { Clearance, is_raised, is_rounded_up }
 import ./job { Job }
+import ./layout { Section, is_laid_out }
 import ./lift { Lift }
 import ./listed
 import ./opening {
@@ -10,21 +11,6 @@ import ./opening {
 import ./plan { Place }
 import ./rules { Obstacle, Remedy, Rules, can_resume, may_lift }
 import ./settings { Settings }
-
-// Holds the job's lines from the place `from` up to the place `to`. `bytes` is the whole file.
-// `way_up` is the line that lifts the tool after them, or is empty.
-pub data Section { from: Size, to: Size, opening: Text, way_up: Text, bytes: List<u8> }
-
-pub fn Section.ends_with_lift(self) -> Bool { not @way_up.is_empty() }
-
-pub fn lift_count(sections: [Section]) -> Size {
-  sections.count(section => section.ends_with_lift())
-}
-
-// The numbers are padded so that the files are listed in the order that they run.
-pub fn file_name(index: Size, count: Size) -> Text {
-  "section-{(index + 1).zero_pad(max(3, "{count}".size))}.nc"
-}
 
 // A place where a section could begin, and the opening that it would need. If the tool is down
 // there, the section before has to end with `way_up`.
@@ -39,31 +25,6 @@ spec fn run_up_to(sections: [Section], place: Int) -> Bool {
   sections[0].from == 0
     and sections[sections.size - 1].to == place
     and every i in 1..sections.size { sections[i - 1].to == sections[i].from }
-}
-
-spec fn heading(job: Job, index: Int) -> [u8] {
-  opaque
-  job.head + "(SECTION ".bytes + signed_decimal(index + 1) + ")".bytes + job.newline.bytes
-}
-
-spec fn closing_stops(job: Job) -> [u8] {
-  opaque
-  newline = job.newline.bytes
-  "M5".bytes + newline + "M9".bytes + newline + "M30".bytes + newline + job.tail
-}
-
-// The section is its heading, its opening, its share of the lines, its way up and its stops, and
-// nothing else. Only a section that holds the job's own M2 or M30 goes without the stops.
-spec fn is_laid_out(section: Section, index: Size, job: Job) -> Bool {
-  opaque
-  has_own_end = section.to == job.lines.size and job.has_end()
-  section.from <= section.to <= job.lines.size
-    and section.bytes
-      == heading(job, index)
-        + section.opening.bytes
-        + job.text_between(section.from, section.to)
-        + section.way_up.bytes
-        + (if has_own_end { job.tail } else { closing_stops(job) })
 }
 
 spec fn has_lengths(job: Job) -> Bool {
@@ -263,7 +224,7 @@ fn with_fewest_lifts(job: Job, take starts: List<Start>, memory: Size) -> List<S
   clear_or_listed = first + later.filter(start => start.way_up.is_empty() or start.is_listed)
   if fits(job, clear_or_listed, memory) { return clear_or_listed }
 
-  stops = closing_of(job).size
+  stops = layout.closing_of(job).size
   places = later.map(start => Place {
     offset: job.offset_at(start.place),
     closing: start.way_up.size + stops,
@@ -277,12 +238,6 @@ fn with_fewest_lifts(job: Job, take starts: List<Start>, memory: Size) -> List<S
   room = memory - job.head.size - "(SECTION ){job.newline}".size
   cuts = plan.best_cuts(places, end, room) else return starts
   first + cuts.map(index => later[index])
-}
-
-fn closing_of(job: Job) -> List<u8> {
-  claim result == closing_stops(job)
-
-  concat(["M5{job.newline}M9{job.newline}M30{job.newline}", job.tail])
 }
 
 // A section ends at each listed start, up to the one at the index `last`.
@@ -314,7 +269,7 @@ fn pack(job: Job, starts: [Start], memory: Size) -> List<Section> {
 
   claim if succeeds { cuts_at_listed(result, starts, starts.size - 1) }
 
-  stops = closing_of(job).size
+  stops = layout.closing_of(job).size
   last_closing = if job.has_end() { job.tail.size } else { stops }
   last_listed = starts.find_last_where(start => start.is_listed) else 0
   var sections = List<Section>(), current = 0
@@ -323,38 +278,17 @@ fn pack(job: Job, starts: [Start], memory: Size) -> List<Section> {
     invariant cuts_at_listed(sections, starts, current)
 
     Start { place: from, opening, .. } = starts[current]
-    reach = job.offset_at(from) + memory - heading_of(job, sections.size).size - opening.size
+    reach = job.offset_at(from) + memory - layout.heading_of(job, sections.size).size - opening.size
     if current >= last_listed and job.body.size + last_closing <= reach {
-      sections.push(laid_out(job, sections.size, from, job.lines.size, opening, way_up: ""))
+      sections.push(layout.laid_out(job, sections.size, from, job.lines.size, opening, way_up: ""))
       return sections
     }
 
     current = best_start_after(job, starts, current, limit: reach - stops)
       else fail Stuck { from, to: starts.get(current + 1)?.place else job.lines.size }
     Start { place: to, way_up, .. } = starts[current]
-    sections.push(laid_out(job, sections.size, from, to, opening, way_up))
+    sections.push(layout.laid_out(job, sections.size, from, to, opening, way_up))
   }
-}
-
-fn heading_of(job: Job, index: Size) -> List<u8> {
-  claim result == heading(job, index)
-
-  concat([job.head, "(SECTION {index + 1}){job.newline}"])
-}
-
-fn laid_out(job: Job, index: Size, from: Size, to: Size, opening: Str, way_up: Str) -> Section {
-  require from <= to <= job.lines.size
-  claim result.from == from and result.to == to
-  claim result.opening == opening and result.way_up == way_up
-  claim is_laid_out(result, index, job)
-  spec ending = if to == job.lines.size and job.has_end() { job.tail } else { closing_stops(job) }
-  spec share = job.offset_at(to) - job.offset_at(from)
-  claim result.bytes.size
-    == heading(job, index).size + opening.size + share + way_up.size + ending.size
-
-  closing = if to == job.lines.size and job.has_end() { job.tail } else { closing_of(job) }
-  bytes = concat([heading_of(job, index), opening, job.text_between(from, to), way_up, closing])
-  Section { from, to, opening, way_up, bytes }
 }
 
 // Of the starts whose offset and way up are within the limit, picks the one whose own section can

@@ -1,5 +1,6 @@
 import ./audit
 import ./helpers { at_fifty, finishing_pass, five_mm_in_whole_units, two_slots, zigzag }
+import ./layout { lift_count }
 import ./lift { Lifting }
 import ./model { Arc, OneToThree, Habits, Mill, Move, Setting, Setup, Step, job_of }
 import ./number { Number }
@@ -165,11 +166,6 @@ test "a listed lift with no room for its way up isn't passed over for a clear pl
 
 test "a listed line that can't end a section is reported before a lack of memory" {
   expect cut_after(two_slots, 1, [15]) fails listed.CannotEnd { line: 15, .. }
-}
-
-test "file names sort in running order" {
-  expect file_name(0, 2) == "section-001.nc"
-  expect file_name(8, 1000) == "section-0009.nc" and file_name(999, 1000) == "section-1000.nc"
 }
 
 // The steps are repeated, so that each meets the state that the later ones leave.

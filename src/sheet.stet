@@ -2,9 +2,9 @@
 import unicode
 import ./block { Axes }
 import ./job { Job, Line }
+import ./layout { Section, file_name, lift_count }
 import ./lift { Lifting }
 import ./number { Number }
-import ./sections { Section, file_name, lift_count }
 import ./settings { Settings }
 import ./warnings { Warning }
 
