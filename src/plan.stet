@@ -1,35 +1,28 @@
 // Chooses the cuts that need the fewest lifts, and then the fewest sections.
 //
-// It isn't enough to keep the best way to each place. The title of section 10 is a byte longer than
+// It isn't enough to keep the best way to each cut. The title of section 10 is a byte longer than
 // that of section 9, so a lift that saves a section may be what lets a later one fit. But a large
 // job can have thousands of ways to trade lifts for sections, which is too many to follow.
+import ./cuts { Cut, job_start }
+import ./layout { Budget }
 
-// The most that a search's width times its places may come to. That takes about a second.
+// The most that a search's width times its cuts may come to. That takes about a second.
 const usual_effort = 1 << 24
 
 // Every useful plan with fewer sections than this is followed, whatever the effort.
 const many_sections = 100
 
-// Where one section could end and the next begin, with the bytes that each would need there.
-pub data Place {
-  offset: Size,
-  closing: Size,
-  opening: Size,
-  is_lift: Bool,
-  is_required: Bool = false,  // every plan has to cut here
+// The indexes of a plan's cuts. The latest comes first, so that plans can share the earlier ones.
+type Chosen = no_cuts | cut(index: Size, earlier: Frozen<Chosen>)
+
+spec fn includes(chosen: Chosen, wanted: Int) -> Bool {
+  chosen is :cut(index, earlier) and (index == wanted or includes(earlier, wanted))
 }
 
-// The latest comes first, so that plans can share their earlier cuts.
-type Cuts = no_cuts | cut(index: Size, earlier: Frozen<Cuts>)
-
-spec fn includes(cuts: Cuts, wanted: Int) -> Bool {
-  cuts is :cut(index, earlier) and (index == wanted or includes(earlier, wanted))
-}
-
-// The cuts include each required place among the first `count`.
-spec fn has_required(cuts: Cuts, places: [Place], count: Int) -> Bool {
-  every index, place in places {
-    if index < count and place.is_required { includes(cuts, index) }
+// Each listed cut among the first `count` is chosen.
+spec fn has_listed(chosen: Chosen, cuts: [Cut], count: Int) -> Bool {
+  every index, cut in cuts {
+    if index < count and cut.is_listed { includes(chosen, index) }
   }
 }
 
@@ -37,38 +30,32 @@ spec fn has_required(cuts: Cuts, places: [Place], count: Int) -> Bool {
 // `limit`.
 data Plan {
   lifts: Int,
-  sections: Int,
+  sections: Size,
   limit: Int,
-  cuts: Frozen<Cuts>,
+  chosen: Frozen<Chosen>,
   is_estimate: Bool,  // it stands for several plans, and is at least as good as any of them
 }
 
-// Returns the indexes of the places to cut at, or none if the job can't fit. `room` is what a
-// section has for all but its number: its opening, its lines and its closing.
+// Returns the indexes of the cuts to make, or none if the job can't fit.
 //
 // If the best plan has many sections and takes more than `effort` to find, this may return another.
 // That's at least as good as the best for a room six bytes smaller, since the plan with the fewest
-// lifts to each place is always followed, and six bytes make up for numbers of up to seven digits.
-pub fn best_cuts(
-  places: [Place],
-  end: Place,
-  room: Int,
-  effort: Int = usual_effort,
-) -> List<Size>? {
-  claim if result is some(cuts) {
-    every index, place in places { not place.is_required or cuts.has(index) }
+// lifts to each cut is always followed, and six bytes make up for numbers of up to seven digits.
+pub fn best_cuts(cuts: [Cut], budget: Budget, effort: Int = usual_effort) -> List<Size>? {
+  claim if result is some(chosen) {
+    every index, cut in cuts { not cut.is_listed or chosen.has(index) }
   }
 
   // If a real plan beats every estimate, then it beats all the plans that they stood for.
   var width = 2
   loop {
-    best = try search(places, end, room, width, :estimated)
-    if not best.is_estimate { return in_order(best.cuts) }
-    if 2 * width * places.size > effort { break }
+    best = try search(cuts, budget, width, :estimated)
+    if not best.is_estimate { return in_order(best.chosen) }
+    if 2 * width * cuts.size > effort { break }
     width *= 2
   }
 
-  in_order((try search(places, end, room, width: 2, excess: :dropped)).cuts)
+  in_order((try search(cuts, budget, width: 2, excess: :dropped)).chosen)
 }
 
 // What becomes of the plans past a search's width. Either way, one with the fewest sections is
@@ -77,43 +64,43 @@ type Excess =
   | estimated  // they're merged into one estimate
   | dropped    // unless they have few sections
 
-// Follows `width` plans from each place.
-fn search(places: [Place], end: Place, room: Int, width: Int, excess: Excess) -> Plan? {
-  claim if result is some(plan) { has_required(plan.cuts, places, places.size) }
+// Follows `width` plans from each cut.
+fn search(cuts: [Cut], budget: Budget, width: Int, excess: Excess) -> Plan? {
+  claim if result is some(plan) { has_listed(plan.chosen, cuts, cuts.size) }
 
-  cuts = Frozen.of(Cuts.no_cuts)
+  chosen = Frozen.of(Chosen.no_cuts)
   var open: List<Plan> = [
-    Plan { lifts: 0, sections: 1, limit: room - digits(1), cuts, is_estimate: false },
+    Plan { lifts: 0, sections: 1, limit: budget.limit(0, job_start), chosen, is_estimate: false },
   ]
-  for index, place in places {
-    invariant every plan in open { has_required(plan.cuts, places, index) }
+  for index, cut in cuts {
+    invariant every plan in open { has_listed(plan.chosen, cuts, index) }
 
-    ending = best_ending_at(place, open, width, excess)
-    if place.is_required { open.clear() }
+    ending = best_ending(budget.needed_at(cut), open, width, excess)
+    if cut.is_listed { open.clear() }
     for plan in take ending {
-      invariant every kept in open { has_required(kept.cuts, places, index + 1) }
+      invariant every kept in open { has_listed(kept.chosen, cuts, index + 1) }
 
-      open.push(plan.cut_at(index, place, room))
+      open.push(plan.cut_at(index, cut, budget))
     }
 
-    open.retain(plan => plan.limit >= place.offset)
+    open.retain(plan => plan.limit >= cut.offset)
     open.sort_by(plan => (plan.lifts, plan.sections, -plan.limit))
     open.dedup_by(plan => (plan.lifts, plan.sections))
   }
 
-  best_ending_at(end, open, width, excess).first()
+  best_ending(budget.needed_at_end, open, width, excess).first()
 }
 
-// Of the plans whose last section can end here, keeps those that have fewer sections than any with
+// Of the plans whose limit allows what's needed, keeps those that have fewer sections than any with
 // fewer lifts. There can be thousands, so `excess` says what to do with those past the width.
-fn best_ending_at(place: Place, open: [Plan], width: Int, excess: Excess) -> List<Plan> {
+fn best_ending(needed: Int, open: [Plan], width: Int, excess: Excess) -> List<Plan> {
   claim every kept in result {
-    any plan in open { plan.cuts == kept.cuts }
+    any plan in open { plan.chosen == kept.chosen }
   }
 
   var best = List<Plan>()
   for plan in open {
-    if place.offset + place.closing > plan.limit { continue }
+    if needed > plan.limit { continue }
     if best.last() is some(last) and last.sections <= plan.sections { continue }
     if best.size < width {
       best.push(plan)
@@ -130,25 +117,23 @@ fn best_ending_at(place: Place, open: [Plan], width: Int, excess: Excess) -> Lis
   best
 }
 
-fn Plan.cut_at(take self, index: Size, place: Place, room: Int) -> Plan {
+fn Plan.cut_at(take self, index: Size, cut: Cut, budget: Budget) -> Plan {
   Plan {
-    lifts: @lifts + if place.is_lift { 1 } else { 0 },
+    lifts: @lifts + if cut.is_lift() { 1 } else { 0 },
     sections: @sections + 1,
-    limit: place.offset + room - digits(@sections + 1) - place.opening,
-    cuts: Frozen.of(Cuts.cut(index, @cuts)),
+    limit: budget.limit(@sections, cut),
+    chosen: Frozen.of(Chosen.cut(index, @chosen)),
     is_estimate: @is_estimate,
   }
 }
 
-fn digits(number: Int) -> Int { number.ilog10() + 1 }
+fn in_order(chosen: Frozen<Chosen>) -> List<Size> {
+  claim every wanted: Size { not includes(chosen, wanted) or result.has(wanted) }
 
-fn in_order(cuts: Frozen<Cuts>) -> List<Size> {
-  claim every wanted: Size { not includes(cuts, wanted) or result.has(wanted) }
-
-  var indexes = List<Size>(), rest = cuts
+  var indexes = List<Size>(), rest = chosen
   while rest is :cut(index, earlier) {
     invariant every wanted: Size {
-      not includes(cuts, wanted) or indexes.has(wanted) or includes(rest, wanted)
+      not includes(chosen, wanted) or indexes.has(wanted) or includes(rest, wanted)
     }
 
     indexes.push(index)

@@ -1,9 +1,12 @@
 import ./audit
+import ./clearance { Clearance }
+import ./cuts { job_start }
 import ./helpers { at_fifty, finishing_pass, five_mm_in_whole_units, two_slots, zigzag }
 import ./layout { lift_count }
 import ./lift { Lifting }
 import ./model { Arc, OneToThree, Habits, Mill, Move, Setting, Setup, Step, job_of }
 import ./number { Number }
+import ./too_large { least_memory }
 
 fn settings_with(memory: Size, lifting: Lifting? = none) -> Settings {
   Settings { memory, clearance: five_mm_in_whole_units, lifting }
@@ -188,12 +191,12 @@ fn tight_settings(
     lifting,
   }
 
-  listable = find_starts(job, settings)[1..].map(start => job.lines[start.place - 1].number)
+  listable = possible_cuts(job, settings).map(each => job.lines[each.place - 1].number)
   if not listable.is_empty() {
     settings.cut_after = Set.of(picks.map(pick => listable[pick % listable.size]))
   }
 
-  Settings { ..settings, memory: least_memory(job, find_starts(job, settings)) + spare / 4 }
+  Settings { ..settings, memory: least_memory(job, possible_cuts(job, settings)) + spare / 4 }
 }
 
 type Lifts = never_lifted | any_tool | all_but(OneToThree)
@@ -328,10 +331,10 @@ test "the model mill agrees after each command, at every place that allows a cut
     source = padding + lines.replace("\nM", "\n{padding}M")
     job = Job.read(source)
     settings = tight_settings(job, setup, spare: 0, waits: is_strict, lifting: at_fifty)
-    starts = find_starts(job, settings)
-    expect starts.size > 1 and starts.any(start => not start.way_up.is_empty())
-    for start in starts[1..] {
-      sections = pack(job, [starts[0], start], source.size)
+    cuts = possible_cuts(job, settings)
+    expect cuts.any(offered => offered.is_lift())
+    for offered in cuts {
+      sections = layout.sections_of(job, pack.choose([offered], Budget.of(job, source.size)))
       expect sections.size == 2
       expect_same_moves(source, sections, habits, waits: is_strict, lifts: :any_tool)
       expect audit.passes(job, sections, settings)
@@ -339,26 +342,26 @@ test "the model mill agrees after each command, at every place that allows a cut
   }
 }
 
-// Tries every way to cut a job, one section at a time, and keeps the fewest lifts to each start.
+// Tries every way to cut a job, one section at a time, and keeps the fewest lifts to each cut.
 fn fewest_lifts_and_sections(
   job: Job,
-  starts: [Start],
+  cuts: [Cut],
   memory: Size,
   numbers: [Int] = [],
 ) -> (Int, Int)? {
   stops = "M5{job.newline}M9{job.newline}M30{job.newline}"
-  end = Start { place: job.lines.size, opening: "" }
+  end = Cut { place: job.lines.size, offset: job.body.size }
   listed_places = numbers
     .filter_map(number => job.lines.find_where(line => line.number == number))
     .map(index => index + 1)
-  var reached: List<(Start, Int)> = [(starts[0], 0)], totals = List<(Int, Int)>()
-  for count in 1..=starts.size {
+  var reached: List<(Cut, Int)> = [(job_start, 0)], totals = List<(Int, Int)>()
+  for count in 1..=cuts.size + 1 {
     room = memory - job.head.size - "(SECTION {count}){job.newline}".size - job.tail.size
     earlier = replace(edit reached, [])
-    for to in starts + [end] {
+    for to in cuts + [end] {
       // A section can't run past a listed line.
       earliest = listed_places.filter(place => place < to.place).max() else 0
-      closing = to.way_up.size + if to == end and job.has_end() { 0 } else { stops.size }
+      closing = (to.way_up?.size else 0) + if to == end and job.has_end() { 0 } else { stops.size }
 
       fewest = earlier
           .filter(
@@ -368,7 +371,7 @@ fn fewest_lifts_and_sections(
           .map(((_, lifts)) => lifts)
           .min()
         else continue
-      reached.push((to, fewest + if to.way_up.is_empty() { 0 } else { 1 }))
+      reached.push((to, fewest + if to.way_up is none { 0 } else { 1 }))
       if to == end { totals.push((fewest, count)) }
     }
   }
@@ -395,11 +398,11 @@ test "no other choice of cuts needs fewer lifts, fewer sections or less memory" 
   set_time_limit(120s)
   job = Job.read(framing.around(repeated_job(setup, steps)))
   settings = tight_settings(job, setup, spare, waits, each(none, at_fifty))
-  starts = find_starts(job, settings)
+  cuts = possible_cuts(job, settings)
   sections = cut(job, settings)
-  expect fewest_lifts_and_sections(job, starts, settings.memory)
+  expect fewest_lifts_and_sections(job, cuts, settings.memory)
     == (lift_count(sections), sections.size)
-  expect fewest_lifts_and_sections(job, starts, least_memory(job, starts) - 1) is none
+  expect fewest_lifts_and_sections(job, cuts, least_memory(job, cuts) - 1) is none
 }
 
 test "no other choice that includes the listed cuts needs fewer lifts, sections or bytes" (
@@ -417,12 +420,12 @@ test "no other choice that includes the listed cuts needs fewer lifts, sections 
   sections = cut(job, settings)
   expect numbers.all(number => last_lines(job, sections).has(number))
 
-  starts = find_starts(job, settings)
-  expect fewest_lifts_and_sections(job, starts, settings.memory, numbers)
+  cuts = possible_cuts(job, settings)
+  expect fewest_lifts_and_sections(job, cuts, settings.memory, numbers)
     == (lift_count(sections), sections.size)
 
   least = settings.memory - spare / 4
-  expect fewest_lifts_and_sections(job, starts, least - 1, numbers) is none
+  expect fewest_lifts_and_sections(job, cuts, least - 1, numbers) is none
   too_small = Settings { ..settings, memory: least - 1 }
   expect cut(job, too_small) fails TooLarge(e) and e.least_memory == least
 }
@@ -435,7 +438,7 @@ test "passes that need lifts get the fewest, whichever line is listed" {
     settings = Settings { ..settings_with(memory, at_fifty), cut_after: Set.of([number]) }
     sections = cut(job, settings)
     expect last_lines(job, sections).has(number)
-    expect fewest_lifts_and_sections(job, find_starts(job, settings), memory, [number])
+    expect fewest_lifts_and_sections(job, possible_cuts(job, settings), memory, [number])
       == (lift_count(sections), sections.size)
   }
 }
@@ -446,7 +449,7 @@ test "passes that need lifts get the fewest, in every memory" {
   for memory in 104..200 {
     settings = settings_with(memory, at_fifty)
     sections = cut(job, settings)
-    expect fewest_lifts_and_sections(job, find_starts(job, settings), memory)
+    expect fewest_lifts_and_sections(job, possible_cuts(job, settings), memory)
       == (lift_count(sections), sections.size)
   }
 }

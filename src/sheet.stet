@@ -115,7 +115,7 @@ fn details(job: Job, section: Section, memory: Size) -> Text {
     rows.push([if index == 0 { "Opening" } else { "" }, line])
   }
 
-  added = (section.way_up.lines() + ["M5, M9, M30"]).join(", ")
+  added = ((section.way_up else "").lines() + ["M5, M9, M30"]).join(", ")
   rows.push(["Closing", if is_last and job.has_end() { "the job's own" } else { added }])
   rows.push(["Checked by", "____________"])
   indented_table(rows)

@@ -1,6 +1,7 @@
 import ./helpers { at_fifty, finishing_pass, five_mm, two_slots, zigzag }
 import ./model { Habits, Mill, Setup, Step, job_of }
-import ./sections { TooLarge, cut }
+import ./sections { cut }
+import ./too_large { TooLarge }
 
 fn sheet_for(source: Str, memory: Size, spin_up: Number? = none, lifting: Lifting? = none) -> Text {
   settings = Settings { memory, clearance: five_mm, spin_up, lifting }
