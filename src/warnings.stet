@@ -42,6 +42,7 @@ spec fn may_cut_while_raised(job: Job, index: Size, clearance: Clearance) -> Boo
     and not is_retract(job.machine_at(index), line.after)
 }
 
+// The warnings are in the order of their first lines. Those that share one are in Concern's order.
 pub fn find(job: Job, clearance: Clearance) -> List<Warning> {
   // No section can end where a downward or sideways feed has just put the tool, without a warning.
   claim every index in 0..job.lines.size {
@@ -56,40 +57,30 @@ pub fn find(job: Job, clearance: Clearance) -> List<Warning> {
     invariant found.has(:feeds_while_clear)
       or every done in 0..index { not may_cut_while_raised(job, done, clearance) }
 
-    for concern in Concern.all {
-      // This one is about the whole job, so later changes of offset aren't counted.
-      if concern == :second_offset and found.has(concern) { continue }
-      if applies(concern, job, index, clearance) {
-        found.get_or_insert(concern, Warning {
-          concern,
-          first_line: line.number,
-          count: 0,
-        }).count += 1
-      }
-    }
+    if feeds_while_clear(job, index, clearance) { tally(edit found, :feeds_while_clear, line) }
+    if lacks_point(line, clearance) { tally(edit found, :no_point, line) }
+    if has_fine_step(line) { tally(edit found, :fine_step, line) }
   }
 
-  found.values()
+  // These two are about the whole job, so each names one line.
+  if line_with_second_offset(job) is some(line) { tally(edit found, :second_offset, line) }
+  if not job.has_end() and job.lines.last() is some(last) { tally(edit found, :no_end, last) }
+
+  found.values().sorted_by(warning => warning.first_line)
 }
 
-fn applies(concern: Concern, job: Job, index: Size, clearance: Clearance) -> Bool {
-  claim if concern == :feeds_while_clear and may_cut_while_raised(job, index, clearance) { result }
+fn tally(edit found: Map<Concern, Warning>, concern: Concern, line: Line) {
+  found.get_or_insert(concern, Warning { concern, first_line: line.number, count: 0 }).count += 1
+}
+
+fn feeds_while_clear(job: Job, index: Size, clearance: Clearance) -> Bool {
+  claim if may_cut_while_raised(job, index, clearance) { result }
 
   line = job.lines[index]
-  coordinates = [line.axes.x, line.axes.y, line.axes.z]
-  match concern {
-    :feeds_while_clear => line.is_move
-      and line.after.motion != :rapid
-      and clearance.is_met_by(line.after)
-      and not only_rises(line, job.machine_at(index))
-    :no_point => not clearance.whole_units
-      and coordinates.any(axis => axis is some(at) and not at.has_point and at.value != 0)
-    :fine_step => line.after.distance == :incremental
-      and line.after.units is some(units)
-      and coordinates.any(axis => axis is some(step) and step.value % units.step() != 0)
-    :second_offset => changes_offset(job, index)
-    :no_end => index == job.lines.size - 1 and not job.has_end()
-  }
+  line.is_move
+    and line.after.motion != :rapid
+    and clearance.is_met_by(line.after)
+    and not only_rises(line, job.machine_at(index))
 }
 
 // Whether the move is a G1 that's known to go straight up, or nowhere.
@@ -108,9 +99,23 @@ fn only_rises(line: Line, before: Machine) -> Bool {
     and (to.z is none or ((from.z, to.z) is (some(low), some(high)) and low.value <= high.value))
 }
 
+fn lacks_point(line: Line, clearance: Clearance) -> Bool {
+  not clearance.whole_units and any_coordinate(line, at => not at.has_point and at.value != 0)
+}
+
+fn has_fine_step(line: Line) -> Bool {
+  line.after.distance == :incremental
+    and line.after.units is some(units)
+    and any_coordinate(line, step => step.value % units.step() != 0)
+}
+
+fn any_coordinate(line: Line, matches: fn(Number) -> Bool) -> Bool {
+  [line.axes.x, line.axes.y, line.axes.z].any(axis => axis is some(number) and matches(number))
+}
+
 // A move that's made with no offset named yet counts as naming G54.
-fn changes_offset(job: Job, index: Size) -> Bool {
-  named = job.lines[index].after.work_offset else return false
-  if job.machine_at(index).work_offset is some(earlier) { return named != earlier }
-  named != 54 and job.lines[..index].any(line => line.is_move)
+fn line_with_second_offset(job: Job) -> Line? {
+  first = try job.lines.first_where(line => line.is_move or line.after.work_offset is not none)
+  first_offset = first.after.work_offset else 54
+  job.lines.first_where(line => line.after.work_offset is some(named) and named != first_offset)
 }
