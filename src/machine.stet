@@ -41,14 +41,6 @@ pub fn Machine.has_other_tool_waiting(self) -> Bool {
 // With no S at all, the speed may have been set by hand.
 pub fn Machine.is_spindle_running(self) -> Bool { @spin != :stopped and @speed?.value != 0 }
 
-// What's still known of this position once the next line has stated its offsets, and left `next`.
-pub fn Machine.position_under_offsets_of(self, next: Machine) -> Axes {
-  if next.work_offset != @work_offset { return Axes {} }
-  is_restated = @is_length_in_doubt and not next.is_length_in_doubt
-  if next.tool_length != @tool_length or is_restated { return Axes { ..@position, z: none } }
-  @position
-}
-
 // True of a fresh machine, and so of every state that a job reaches.
 pub fn Machine.is_coherent(self) -> Bool {
   can_move = @units is not none and @distance is not none and @motion is not none
@@ -227,18 +219,26 @@ fn Machine.set_tool(edit self, block: Block) {
   @doubt_length()
 }
 
-// A new offset leaves the tool where it is, but changes its coordinates by an unknown amount.
 fn Machine.set_offsets(edit self, block: Block) {
-  if block.work_offset is not none and block.work_offset != @work_offset {
-    @work_offset = block.work_offset
-    @position = Axes {}
-  }
-
-  if block.tool_length is not none and (block.tool_length != @tool_length or @is_length_in_doubt) {
+  if block.work_offset is none and block.tool_length is none { return }
+  before = self
+  @work_offset = block.work_offset else @work_offset
+  if block.tool_length is not none {
     @tool_length = block.tool_length
     @is_length_in_doubt = false
-    @position.z = none
   }
+
+  @position = before.position_under_offsets_of(self)
+}
+
+// What's still known of this position once a line has stated the offsets that `next` has. A new
+// offset leaves the tool where it is, but changes its coordinates by an unknown amount. So may a
+// G43 that was in doubt, when it's restated.
+pub fn Machine.position_under_offsets_of(self, next: Machine) -> Axes {
+  if next.work_offset != @work_offset { return Axes {} }
+  is_restated = @is_length_in_doubt and not next.is_length_in_doubt
+  if next.tool_length != @tool_length or is_restated { return Axes { ..@position, z: none } }
+  @position
 }
 
 fn Machine.set_spindle_and_coolant(edit self, block: Block) {
