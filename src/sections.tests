@@ -1,26 +1,50 @@
 import ./audit
 import ./clearance { Clearance }
 import ./cuts { job_start }
-import ./helpers { at_fifty, finishing_pass, five_mm_in_whole_units, two_slots, zigzag }
+import ./helpers { at_fifty, finishing_pass, five_mm, two_slots, zigzag }
 import ./layout { lift_count }
 import ./lift { Lifting }
-import ./model { Arc, OneToThree, Habits, Mill, Move, Setting, Setup, Step, job_of }
+import ./model { Arc, Habits, Mill, Move, OneToThree, Setting, Setup, Step, job_of }
 import ./number { Number }
 import ./too_large { least_memory }
 
-fn settings_with(memory: Size, lifting: Lifting? = none) -> Settings {
-  Settings { memory, clearance: five_mm_in_whole_units, lifting }
+fn settings_with(memory: Size, lifting: Lifting? = none, whole_units: Bool = false) -> Settings {
+  Settings { memory, clearance: Clearance { ..five_mm, whole_units }, lifting }
 }
 
-fn texts(source: Str, memory: Size, lifting: Lifting? = none) -> List<Text> {
-  sections = cut(Job.read(source), settings_with(memory, lifting))
+fn texts(
+  source: Str,
+  memory: Size,
+  lifting: Lifting? = none,
+  whole_units: Bool = false,
+) -> List<Text> {
+  sections = cut(Job.read(source), settings_with(memory, lifting, whole_units))
   sections.map(section => section.bytes.utf8_lossy().lines().join(" / "))
 }
 
-fn refusal(source: Str, memory: Size, lifting: Lifting? = none) -> Text {
-  _ = cut(Job.read(source), settings_with(memory, lifting)) catch TooLarge(e) { return "{e}" }
+fn refusal(source: Str, memory: Size, lifting: Lifting? = none, whole_units: Bool = false) -> Text {
+  settings = settings_with(memory, lifting, whole_units)
+  _ = cut(Job.read(source), settings) catch TooLarge(e) { return "{e}" }
   "accepted"
 }
+
+fn last_lines(job: Job, sections: [Section]) -> List<Int> {
+  sections.map(section => job.lines[section.to - 1].number)
+}
+
+fn cut_after(
+  source: Str,
+  memory: Size,
+  numbers: [Int],
+  lifting: Lifting? = none,
+  whole_units: Bool = false,
+) -> List<Int> {
+  job = Job.read(source)
+  settings = Settings { ..settings_with(memory, lifting, whole_units), cut_after: Set.of(numbers) }
+  last_lines(job, cut(job, settings))
+}
+
+// Worked examples
 
 test "each section has an opening, its share of the lines, and closing stops" {
   expect texts(two_slots, 200) == [
@@ -58,7 +82,7 @@ test "a refusal names the lines that don't fit, and the least memory that would 
 }
 
 test "a refusal says why a clear place wasn't used" {
-  expect refusal("G21 G90 G0 Z9\nZ10\nZ11\nM30", 30)
+  expect refusal("G21 G90 G0 Z9\nZ10\nZ11\nM30", 30, whole_units: true)
     .contains("Z is high enough after line 1, but X or Y isn't known.")
 }
 
@@ -72,21 +96,22 @@ test "a refusal names the line that mixed numbers with and without a point" {
   axis = each("X", "Y", "Z")
   source =
     "G21 G90 G0 X1. Y1. Z1.\nG91 {axis}5\nZ9. ({"a".repeat(40)})\nZ-9. ({"b".repeat(40)})\nM30"
-  expect refusal(source, 99).contains("Line 2 loses the position")
-  expect refusal(source.replace("5", "5."), 110) == "accepted"
-  expect not refusal(source.replace("G91", each("G90", "G91 G28")), 50).contains("loses")
+  expect refusal(source, 99, whole_units: true).contains("Line 2 loses the position")
+  expect refusal(source.replace("5", "5."), 110, whole_units: true) == "accepted"
+  expect not refusal(source.replace("G91", each("G90", "G91 G28")), 50, whole_units: true)
+    .contains("loses")
 }
 
 test "a job that uses tool lengths isn't cut before the first one is in effect" {
   source = "G21 G90 G0 X0 Y0 Z200 ({"a".repeat(40)})\nG43 H1 Z0 ({"b".repeat(40)})\nM30"
-  expect refusal(source, 99).contains("after line 1, but G43 isn't in effect")
-  expect refusal(source.replace("G43 H1 ", ""), 99) == "accepted"
+  expect refusal(source, 99, whole_units: true).contains("after line 1, but G43 isn't in effect")
+  expect refusal(source.replace("G43 H1 ", ""), 99, whole_units: true) == "accepted"
 }
 
 test "an earlier cut is chosen if only its shorter opening leaves room" {
   // Cutting after the packed line would take 2 more bytes to restate than the line itself has.
   source = "G21 G90 G0 X0 Y0 Z5 ({"a".repeat(40)})\nS1M3T2\nZ0 ({"b".repeat(44)})\nM30"
-  expect texts(source, 93)[1].contains("X0 Y0 / S1M3T2 / Z0")
+  expect texts(source, 93, whole_units: true)[1].contains("X0 Y0 / S1M3T2 / Z0")
 }
 
 test "a step that had no point isn't restated with one" {
@@ -136,23 +161,13 @@ test "a lift's lines end as the job's do" {
   for section in sections { expect not section.bytes.replace("\r\n", "").has('\n') }
 }
 
-fn last_lines(job: Job, sections: [Section]) -> List<Int> {
-  sections.map(section => job.lines[section.to - 1].number)
-}
-
-fn cut_after(source: Str, memory: Size, numbers: [Int], lifting: Lifting? = none) -> List<Int> {
-  job = Job.read(source)
-  settings = Settings { ..settings_with(memory, lifting), cut_after: Set.of(numbers) }
-  last_lines(job, cut(job, settings))
-}
-
 test "each listed line ends a section, even if the job would fit in one" {
   expect cut_after(two_slots, 999, [14, 7, 10, 11], each(none, at_fifty)) == [7, 10, 11, 14, 15]
 }
 
 test "a listed line ends a section, even if a cut just before it would leave more room" {
   source = "G21 G90 G0 X0 Y0 Z5\nS1M3T2\nZ0\nM30"
-  expect cut_after(source, 999, [2]) == [2, 4]
+  expect cut_after(source, 999, [2], whole_units: true) == [2, 4]
 }
 
 test "a listed line with the tool down needs a lift, even if the job would fit without one" {
@@ -163,13 +178,15 @@ test "a listed line with the tool down needs a lift, even if the job would fit w
 test "a listed lift with no room for its way up isn't passed over for a clear place after it" {
   // Lines 1 to 3 take a byte more with a way up than lines 1 to 4 do with none.
   source = "G21 G90 G0 X0 Y0 Z5 M3 ({"a".repeat(60)})\nG1 F9\nZ0\nG90 G0 Z5\nM30"
-  expect cut_after(source, 127, [4], at_fifty) == [4, 5]
-  expect cut_after(source, 127, [3, 4], at_fifty) == [2, 3, 4, 5]
+  expect cut_after(source, 127, [4], at_fifty, whole_units: true) == [4, 5]
+  expect cut_after(source, 127, [3, 4], at_fifty, whole_units: true) == [2, 3, 4, 5]
 }
 
 test "a listed line that can't end a section is reported before a lack of memory" {
   expect cut_after(two_slots, 1, [15]) fails listed.CannotEnd { line: 15, .. }
 }
+
+// Generated jobs
 
 // The steps are repeated, so that each meets the state that the later ones leave.
 fn repeated_job(setup: Setup, steps: [Step]) -> Text { job_of(setup, steps + steps + steps) }
@@ -199,6 +216,8 @@ fn tight_settings(
   Settings { ..settings, memory: least_memory(job, possible_cuts(job, settings)) + spare / 4 }
 }
 
+// Running the sections on the model mill
+
 type Lifts = never_lifted | any_tool | all_but(OneToThree)
 
 fn Lifts.lifting(self) -> Lifting? {
@@ -222,58 +241,94 @@ fn expect_round_trip(up: Move, down: Move, lifts: Lifts) {
   }
 }
 
-fn expect_same_moves(source: Str, sections: [Section], habits: Habits, waits: Bool, lifts: Lifts) {
-  var whole = Mill { habits }, in_pieces = Mill { habits }
-  whole.run(source)
+// The model mill after it has run every section, and what it did at the cuts.
+data Replay {
+  mill: Mill,
+  ways_up: List<Move> = [],
+  stopped_spindles: List<Text> = [],  // each M3 or M4 that a closing had to stop
+}
 
-  var spin_ups = List<Text>(), ways_up = List<Move>()
+// Checks that each section stops the machine, and that the tool is clear before the next begins.
+// `whole` has run the job in one piece.
+fn replay_sections(sections: [Section], whole: Mill) -> Replay {
+  var replay = Replay { mill: Mill { habits: whole.habits } }
+  edit mill = replay.mill
   for index, section in sections {
     if index > 0 {
-      expect in_pieces.tip()[2] >= 5 * in_pieces.unit()
+      expect mill.tip()[2] >= 5 * mill.unit()
 
       // Without a length, that isn't the height of the tool's tip.
-      expect in_pieces.length() != 0 or not whole.has_used_lengths
+      expect mill.length() != 0 or not whole.has_used_lengths
 
       // With a T beside every M6, only a tool that the job itself left waiting is allowed for.
-      in_pieces.disturb(chooses_tool: whole.has_had_lone_m6)
+      mill.disturb(chooses_tool: whole.has_had_lone_m6)
     }
 
-    // A spindle that a closing has to stop is one that the next opening has to start.
     text = section.bytes.utf8_lossy()
-    lines = text.trim_suffix("M5\nM9\nM30\n")
-    in_pieces.run(lines)
-    if lines.lines().last() is some(last) and last.starts_with("G") {
-      ways_up.push(in_pieces.moves.last() else panic("an added line there is a move"))
+    before_stops = text.trim_suffix("M5\nM9\nM30\n")
+    mill.run(before_stops)
+    if ends_with_way_up(before_stops) {
+      replay.ways_up.push(mill.moves.last() else panic("a way up is a move"))
     }
 
-    if in_pieces.spindle != "M5" {
-      spin_ups.push(in_pieces.spindle)
-      if waits { spin_ups.push("P2.") }
-    }
-
-    in_pieces.run(text[lines.size..])
-    expect in_pieces.has_ended and in_pieces.spindle == "M5" and in_pieces.coolant.is_empty()
+    if mill.spindle != "M5" { replay.stopped_spindles.push(mill.spindle) }
+    mill.run(text[before_stops.size..])
+    expect mill.has_ended and mill.spindle == "M5" and mill.coolant.is_empty()
   }
 
-  expect in_pieces.spin_ups == spin_ups
-  expect in_pieces.moves.filter(move => move.label is not none) == whole.moves
+  replay
+}
 
-  added_moves = in_pieces.moves.filter(move => move.label is none)
+// This goes by the file, so as not to trust the program's own `Section.way_up`. A generated job's
+// lines begin with N, but for comments and its M2 or M30, so a last one that begins with G was
+// added.
+fn ends_with_way_up(before_stops: Str) -> Bool {
+  before_stops.lines().last() is some(last) and last.starts_with("G")
+}
+
+// A spindle that a closing has to stop is one that the next opening has to start.
+fn expect_spin_ups(replay: Replay, waits: Bool) {
+  var spin_ups = List<Text>()
+  for spindle in replay.stopped_spindles {
+    spin_ups.push(spindle)
+    if waits { spin_ups.push("P2.") }
+  }
+
+  expect replay.mill.spin_ups == spin_ups
+}
+
+// Each added feed undoes a lift. Every other added move is a level or upright rapid to a clear
+// height.
+fn expect_safe_added_moves(replay: Replay, whole: Mill, lifts: Lifts) {
+  added_moves = replay.mill.moves.filter(move => move.label is none)
   ways_down = added_moves.filter(move => move.modes.get(:motion) == "G1")
-  expect ways_down.size == ways_up.size
-  for index, down in ways_down { expect_round_trip(ways_up[index], down, lifts) }
+  expect ways_down.size == replay.ways_up.size
+  for index, down in ways_down { expect_round_trip(replay.ways_up[index], down, lifts) }
   for added in added_moves.filter(move => not ways_down.has(move)) {
     expect added.modes.get(:motion) == "G0" and added.tip_height >= 5 * whole.unit()
     expect added.from[2] == added.to[2] or added.from[..2] == added.to[..2]
   }
+}
 
-  // Z is at home for every added tool change, by a trip straight up, just if the job ever sends it.
+// Z is at home for every added tool change, by a trip straight up, just if the job ever sends it.
+fn expect_trips_home(in_pieces: Mill, whole: Mill) {
   changes = in_pieces.added_changes_at_home
   expect changes.all(is_at_home => is_at_home == whole.has_sent_z_home)
   expect in_pieces.added_trips.size == changes.count(is_at_home => is_at_home)
   for trip in in_pieces.added_trips {
     expect trip.via == trip.from and trip.to[..2] == trip.from[..2]
   }
+}
+
+// The sections make the job's own moves, which are those with a label, and add nothing unsafe.
+fn expect_mill_agrees(source: Str, sections: [Section], habits: Habits, waits: Bool, lifts: Lifts) {
+  var whole = Mill { habits }
+  whole.run(source)
+  replay = replay_sections(sections, whole)
+  expect replay.mill.moves.filter(move => move.label is not none) == whole.moves
+  expect_spin_ups(replay, waits)
+  expect_safe_added_moves(replay, whole, lifts)
+  expect_trips_home(replay.mill, whole)
 }
 
 test "a model mill makes the same moves from the sections as from the job" (
@@ -292,7 +347,7 @@ test "a model mill makes the same moves from the sections as from the job" (
   sections = cut(job, settings)
   expect audit.passes(job, sections, settings)
   expect sections.all(section => section.bytes.size <= settings.memory)
-  expect_same_moves(source, sections, habits, waits, lifts)
+  expect_mill_agrees(source, sections, habits, waits, lifts)
 }
 
 fn every_kind_of_step() -> List<Step> {
@@ -336,11 +391,13 @@ test "the model mill agrees after each command, at every place that allows a cut
     for offered in cuts {
       sections = layout.sections_of(job, pack.choose([offered], Budget.of(job, source.size)))
       expect sections.size == 2
-      expect_same_moves(source, sections, habits, waits: is_strict, lifts: :any_tool)
+      expect_mill_agrees(source, sections, habits, waits: is_strict, lifts: :any_tool)
       expect audit.passes(job, sections, settings)
     }
   }
 }
+
+// Comparing the choice of cuts with a slow search
 
 // Tries every way to cut a job, one section at a time, and keeps the fewest lifts to each cut.
 fn fewest_lifts_and_sections(
