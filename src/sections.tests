@@ -400,12 +400,7 @@ test "the model mill agrees after each command, at every place that allows a cut
 // Comparing the choice of cuts with a slow search
 
 // Tries every way to cut a job, one section at a time, and keeps the fewest lifts to each cut.
-fn fewest_lifts_and_sections(
-  job: Job,
-  cuts: [Cut],
-  memory: Size,
-  numbers: [Int] = [],
-) -> (Int, Int)? {
+fn fewest_lifts_and_sections(job: Job, cuts: [Cut], memory: Size, numbers: [Int]) -> (Int, Int)? {
   stops = "M5{job.newline}M9{job.newline}M30{job.newline}"
   end = Cut { place: job.lines.size, offset: job.body.size }
   listed_places = numbers
@@ -436,6 +431,15 @@ fn fewest_lifts_and_sections(
   totals.min()
 }
 
+// Every listed line ends a section, and no other choice that includes them is better.
+fn expect_best_choice(job: Job, settings: Settings) {
+  numbers = settings.cut_after.keys()
+  sections = cut(job, settings)
+  expect numbers.all(number => last_lines(job, sections).has(number))
+  expect fewest_lifts_and_sections(job, possible_cuts(job, settings), settings.memory, numbers)
+    == (lift_count(sections), sections.size)
+}
+
 // What surrounds a job's lines, all of which takes memory.
 data Framing { has_marks: Bool, has_end: Bool, has_cr: Bool }
 
@@ -445,69 +449,49 @@ fn Framing.around(self, source: Str) -> Text {
   if @has_cr { file.replace("\n", "\r\n") } else { file }
 }
 
-test "no other choice of cuts needs fewer lifts, fewer sections or less memory" (
-  setup: Setup,
-  steps: List<Step>,
-  framing: Framing,
-  spare: u8,
-  waits: Bool,
-) {
-  set_time_limit(120s)
-  job = Job.read(framing.around(repeated_job(setup, steps)))
-  settings = tight_settings(job, setup, spare, waits, each(none, at_fifty))
-  cuts = possible_cuts(job, settings)
-  sections = cut(job, settings)
-  expect fewest_lifts_and_sections(job, cuts, settings.memory)
-    == (lift_count(sections), sections.size)
-  expect fewest_lifts_and_sections(job, cuts, least_memory(job, cuts) - 1) is none
-}
+data DrawnJob { setup: Setup, steps: List<Step>, framing: Framing, spare: u8, waits: Bool }
 
-test "no other choice that includes the listed cuts needs fewer lifts, sections or bytes" (
-  setup: Setup,
-  steps: List<Step>,
-  framing: Framing,
-  spare: u8,
-  waits: Bool,
-  picks: List<u8>,
-) {
-  set_time_limit(120s)
-  job = Job.read(framing.around(repeated_job(setup, steps.first_items(12))))
-  settings = tight_settings(job, setup, spare, waits, each(none, at_fifty), picks.first_items(4))
-  numbers = settings.cut_after.keys()
-  sections = cut(job, settings)
-  expect numbers.all(number => last_lines(job, sections).has(number))
+// With lifts and without, the job gets the best cuts, and a refusal asks for the least memory.
+fn expect_best_choice_and_memory(drawn: DrawnJob, picks: [u8]) {
+  job = Job.read(drawn.framing.around(repeated_job(drawn.setup, drawn.steps)))
+  settings = tight_settings(job, drawn.setup, drawn.spare, drawn.waits, each(none, at_fifty), picks)
+  expect_best_choice(job, settings)
 
   cuts = possible_cuts(job, settings)
-  expect fewest_lifts_and_sections(job, cuts, settings.memory, numbers)
-    == (lift_count(sections), sections.size)
-
-  least = settings.memory - spare / 4
-  expect fewest_lifts_and_sections(job, cuts, least - 1, numbers) is none
+  least = least_memory(job, cuts)
+  expect fewest_lifts_and_sections(job, cuts, least - 1, settings.cut_after.keys()) is none
   too_small = Settings { ..settings, memory: least - 1 }
   expect cut(job, too_small) fails TooLarge(e) and e.least_memory == least
 }
 
-test "passes that need lifts get the fewest, whichever line is listed" {
-  pass = "G1 Z-1. F100.\n{zigzag(7)}G0 Z5.\n"
-  job = Job.read(finishing_pass().replace("M30", "{pass.repeat(2)}M30"))
-  number = each(4..job.lines.size)
-  for memory in 104..200 by 5 {
-    settings = Settings { ..settings_with(memory, at_fifty), cut_after: Set.of([number]) }
-    sections = cut(job, settings)
-    expect last_lines(job, sections).has(number)
-    expect fewest_lifts_and_sections(job, possible_cuts(job, settings), memory, [number])
-      == (lift_count(sections), sections.size)
-  }
+test "no other choice of cuts needs fewer lifts, fewer sections or less memory" (drawn: DrawnJob) {
+  set_time_limit(120s)
+  expect_best_choice_and_memory(drawn, picks: [])
 }
 
-test "passes that need lifts get the fewest, in every memory" {
-  pass = "G1 Z-1. F100.\n{zigzag(each(3, 7))}G0 Z5.\n"
-  job = Job.read(finishing_pass().replace("M30", "{pass.repeat(6)}M30"))
-  for memory in 104..200 {
-    settings = settings_with(memory, at_fifty)
-    sections = cut(job, settings)
-    expect fewest_lifts_and_sections(job, possible_cuts(job, settings), memory)
-      == (lift_count(sections), sections.size)
+// This has shorter jobs, and is a test of its own, since a quick test is given far more inputs.
+test "no other choice that includes the listed cuts needs fewer lifts, sections or bytes" (
+  drawn: DrawnJob,
+  picks: List<u8>,
+) {
+  set_time_limit(120s)
+  shorter = DrawnJob { ..drawn, steps: drawn.steps.first_items(12) }
+  expect_best_choice_and_memory(shorter, picks.first_items(4))
+}
+
+test "passes that need lifts get the fewest, in every memory and whichever line is listed" {
+  (moves, passes, lists_a_line) = each((3, 6, false), (7, 6, false), (7, 2, true))
+  pass = "G1 Z-1. F100.\n{zigzag(moves)}G0 Z5.\n"
+  job = Job.read(finishing_pass().replace("M30", "{pass.repeat(passes)}M30"))
+  numbers: List<Int> = if lists_a_line { [each(4..job.lines.size)] } else { [] }
+
+  // Trying every memory with every line would be slow.
+  memory_step = if lists_a_line { 5 } else { 1 }
+  for memory in 104..200 by memory_step {
+    expect_best_choice(job, Settings {
+      ..settings_with(memory, at_fifty),
+      cut_after: Set.of(numbers),
+    })
   }
 }
 
