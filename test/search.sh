@@ -48,16 +48,24 @@ cut_near_the_edge 120 600 40 1100 1
 cut_near_the_edge 13000 12 1 20 2
 cut_near_the_edge 11000 12 1500 22 1
 
-write_job 15000 60 1 110 2
+# Each of these four jobs is cut at the one memory where its long passes only just fit, one byte
+# below what it needs with no lift. There are thousands of ways to trade lifts for sections there,
+# and a search that followed them all would take minutes on the larger jobs.
+
+# Many short passes, and then a long one with tool 2, which can't be lifted. Earlier lifts have to
+# keep its section's number short, so this memory is also the least that a refusal would ask for.
+write_job 15000 60 1 110 2   # 930,000 lines, whose long pass has to come before section 10,000
 cut_job 1406
 
-write_job 1700 170 1 330 2
+write_job 1700 170 1 330 2   # 290,000 lines, and before section 1,000
 cut_job 4045
 
-write_job 12000 60 2000 110 1
+# Many short passes, and then many long ones that may be lifted. A far smaller memory would do, but
+# at this one a long pass only goes without a lift if its section's number is short.
+write_job 12000 60 2000 110 1   # 970,000 lines
 cut_job 1414
 grep -qF 'Wrote 14,054 sections, with 1,999 lifts.' out
 
-write_job 1700 170 1000 330 1
+write_job 1700 170 1000 330 1   # 620,000 lines
 cut_job 4053
 grep -qF 'Wrote 2,709 sections, with 999 lifts.' out
