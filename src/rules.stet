@@ -64,7 +64,7 @@ pub table Obstacle | message: Str {
   tool_in_doubt    | "the tool may have been changed by hand"
 }
 
-// What a cut needs besides its height, as NOTES.md lists it.
+// What a cut needs besides its height, as README.md and NOTES.md give it.
 pub spec fn can_resume(state: Machine, uses_lengths: Bool) -> Bool {
   state.position.x is not none
     and state.position.y is not none
@@ -76,7 +76,7 @@ pub spec fn can_resume(state: Machine, uses_lengths: Bool) -> Bool {
     and not state.has_ended
 }
 
-// What a lift needs, as NOTES.md lists it.
+// What a lift needs, as README.md and NOTES.md give it.
 pub spec fn may_lift(
   state: Machine,
   clearance: Clearance,
