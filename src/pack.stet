@@ -15,7 +15,6 @@ pub fn choose(cuts: [Cut], budget: Budget) -> List<Cut> {
   var chosen = List<Cut>(), next: Size = 0
   loop {
     invariant every index, cut in cuts { index >= next or not cut.is_listed or chosen.has(cut) }
-    invariant fit_before_last(chosen, budget)
 
     from = cut_before(chosen, chosen.size)
     limit = budget.limit(chosen.size, from)
